@@ -65,3 +65,45 @@ pub fn matches(pattern: [Piece], line: [u8]) -> Bool {
 
   at == line.size
 }
+
+// Returns the pattern that matches this line and no other.
+pub fn exactly(line: [u8]) -> Pattern { line.map(byte => Piece.byte(byte)) }
+
+// Spells a pattern for a test file. Besides what would be read as a wildcard, it escapes what an
+// editor might change or a terminal might act on.
+pub fn spell(pattern: [Piece]) -> List<u8> {
+  keeps_unicode = is_printable_unicode(pattern)
+  var text = List<u8>()
+  for at, piece in pattern {
+    match piece {
+      :any_word => text.push('*')
+      :byte(byte) => {
+        is_invisible = if is_blank(byte) {
+          at == pattern.size - 1
+        } else {
+          byte < ' ' or byte == 0x7f
+        }
+
+        if is_invisible or (byte >= 0x80 and not keeps_unicode) {
+          text.extend(['\\', 'x', hex_digit(byte / 16), hex_digit(byte % 16)])
+        } else if byte is '\\' | '*' or (at == 0 and pattern == exactly("...")) {
+          text.extend(['\\', byte])
+        } else {
+          text.push(byte)
+        }
+      }
+    }
+  }
+
+  text
+}
+
+fn hex_digit(value: u8) -> u8 {
+  if value < 10 { '0' + value } else { 'a' + (value - 10) }
+}
+
+// Whether the bytes outside ASCII are all parts of characters that are safe to show.
+fn is_printable_unicode(pattern: [Piece]) -> Bool {
+  bytes = pattern.map(piece => if piece is :byte(byte) and byte >= 0x80 { byte } else { u8(' ') })
+  bytes.utf8() is some(text) and not text.chars.any(char => char.is_unsafe_to_print())
+}

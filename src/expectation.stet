@@ -1,0 +1,49 @@
+// A test's expected lines, and whether a run's output matches them.
+import ./pattern { Pattern }
+
+// `...` is a gap, which stands for any number of lines.
+pub type Expected = line(Pattern) | gap
+
+// The lines that one run of a command printed.
+pub type Output = List<List<u8>>
+
+pub fn parse(text: [u8]) -> Expected {
+  if text == "..." { :gap } else { :line(pattern.parse(text)) }
+}
+
+pub fn Expected.spell(self) -> List<u8> {
+  match self {
+    :line(pieces) => pattern.spell(pieces)
+    :gap => copy "...".bytes
+  }
+}
+
+// After a mismatch, only the latest gap needs to take another line, because it can also take
+// whatever an earlier one might have.
+pub fn matches(expected: [Expected], output: [List<u8>]) -> Bool {
+  var next = 0, at = 0
+  var retry: (Size, Size)? = none  // Where both went on after the latest gap.
+  while next < expected.size or at < output.size {
+    if next < expected.size and expected[next] is :gap {
+      next += 1
+      retry = (next, at)
+    } else if next < expected.size
+        and at < output.size
+        and matches_line(expected[next], output[at]) {
+      next += 1
+      at += 1
+    } else if retry is some((after_gap, gap_end)) and at < output.size {
+      next = after_gap
+      at = gap_end + 1
+      retry = (next, at)
+    } else {
+      return false
+    }
+  }
+
+  true
+}
+
+fn matches_line(expected: Expected, line: [u8]) -> Bool {
+  expected is :line(pieces) and pattern.matches(pieces, line)
+}

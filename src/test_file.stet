@@ -1,0 +1,45 @@
+// A hand-written test file:
+//
+//     # a comment
+//     $ a command
+//     | an expected line
+import ./expectation { Expected }
+import ./syntax
+
+const byte_order_mark: [u8; 3] = [0xef, 0xbb, 0xbf]
+
+// `at` and `expected_at` are positions among the file's lines, from 0.
+pub data Test {
+  command: List<u8>,
+  at: Size,
+  expected: List<Expected> = [],
+  expected_at: List<Size> = [],
+}
+
+pub fn parse(contents: [u8]) -> List<Test> {
+  var tests = List<Test>()
+  text = contents.strip_prefix(byte_order_mark) else contents
+  for at, whole_line in syntax.lines_with_endings(text) {
+    line = syntax.without_suffix(syntax.without_suffix(whole_line, "\n"), "\r")
+    if syntax.after_marker(line, '$') is some(command) {
+      tests.push(Test { command, at })
+    } else if syntax.after_marker(line, '|') is some(spelled) {
+      if tests.is_empty() {
+        fail error_at(at, "an expected line needs a command above it")
+      }
+
+      expected = expectation.parse(spelled) catch mistake { fail error_at(at, mistake.message) }
+      edit latest = tests[tests.size - 1]
+      latest.expected.push(expected)
+      latest.expected_at.push(at)
+    } else if not line.trim().is_empty() and not line.trim().starts_with("#") {
+      fail error_at(at, `a line must begin with "$ ", "| " or "#"`)
+    }
+  }
+
+  tests
+}
+
+fn error_at(at: Size, message: Str) -> syntax.Error {
+  syntax.Error { line_number: at + 1, message }
+}

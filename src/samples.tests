@@ -12,25 +12,25 @@ pub fn output_of(lines: Str) -> Output {
 
 // Generated tests draw on just a few lines, so that they often match or nearly match.
 pub table SampleExpected | text: Str {
-  gap       | "..."
-  word      | "*"
-  ok        | "ok"
-  took_any  | "took * ms"
-  took_1    | "took 1 ms"
-  star      | `\*`
-  empty     | ""
+  gap                    | "..."
+  word                   | "*"
+  ok                     | "ok"
+  took_any               | "took * ms"
+  took_1                 | "took 1 ms"
+  star                   | `\*`
+  empty                  | ""
 }
 
 pub table SamplePrinted | text: Str {
-  ok        | "ok"
-  took_1    | "took 1 ms"
-  took_2    | "took 2 ms"
-  done_1    | "done in 1 ms"
-  done_2    | "done in 2 ms"
-  star      | "*"
-  dots      | "..."
-  command   | "$ ok "
-  empty     | ""
+  ok                    | "ok"
+  took_1                | "took 1 ms"
+  took_2                | "took 2 ms"
+  done_1                | "done in 1 ms"
+  done_2                | "done in 2 ms"
+  star                  | "*"
+  dots                  | "..."
+  command               | "$ ok "
+  empty                 | ""
 }
 
 pub fn expected_from(samples: [SampleExpected]) -> List<Expected> {

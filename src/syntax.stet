@@ -2,6 +2,8 @@
 
 pub data Error { line_number: Int, message: Text }
 
+pub fn error_at(at: Size, message: Str) -> Error { Error { line_number: at + 1, message } }
+
 // Returns what follows the marker and its space. A marker that's alone needs no space.
 pub fn after_marker(line: [u8], marker: u8) -> [u8]? {
   match line {

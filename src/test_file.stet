@@ -25,21 +25,20 @@ pub fn parse(contents: [u8]) -> List<Test> {
       tests.push(Test { command, at })
     } else if syntax.after_marker(line, '|') is some(spelled) {
       if tests.is_empty() {
-        fail error_at(at, "an expected line needs a command above it")
+        fail syntax.error_at(at, "an expected line needs a command above it")
       }
 
-      expected = expectation.parse(spelled) catch mistake { fail error_at(at, mistake.message) }
+      expected = expectation.parse(spelled) catch mistake {
+        fail syntax.error_at(at, mistake.message)
+      }
+
       edit latest = tests[tests.size - 1]
       latest.expected.push(expected)
       latest.expected_at.push(at)
     } else if not line.trim().is_empty() and not line.trim().starts_with("#") {
-      fail error_at(at, `a line must begin with "$ ", "| " or "#"`)
+      fail syntax.error_at(at, `a line must begin with "$ ", "| " or "#"`)
     }
   }
 
   tests
-}
-
-fn error_at(at: Size, message: Str) -> syntax.Error {
-  syntax.Error { line_number: at + 1, message }
 }

@@ -1,0 +1,109 @@
+// Lines up an old sequence with a new one. It's used for the lines of an output, and for the words
+// of a line. An ordinary diff won't do, since wildcards match many things and nothing is equal.
+
+// The numbers are positions in the old and the new sequence. What a gap takes isn't listed.
+pub type Step = pair(Size, Size) | dropped(Size) | inserted(Size) | gap(Size)
+
+// The score of a pair that needs no change. It outweighs all other scores together.
+pub const unchanged = 1 << 32
+
+// The cost of a new item that's neither paired nor taken by a gap.
+pub const insertion_cost = 10
+
+// The search isn't widened once its table has this many cells, which take a byte each. That needs
+// thousands of changed lines in one test, and can only make the alignment less than the best.
+const max_cells_to_widen = 100_000_000
+
+// Returns the steps with the highest total score. `is_gap` has an entry for each old item.
+pub fn align(is_gap: [Bool], new_size: Size, score: fn(Size, Size) -> Int) -> List<Step> {
+  var band = Band { old_size: is_gap.size, new_size, slack: 8 }
+  loop {
+    steps = align_within(band, is_gap, score)
+
+    // An alignment that leaves the band has more than `slack` old items unpaired, so it can't
+    // beat one that leaves all but `slack` of them unchanged.
+    changed = is_gap.size - steps.count(step => step is :pair(i, j) and score(i, j) >= unchanged)
+    if changed <= band.slack or band.cells() >= max_cells_to_widen { return steps }
+    band.slack = min(changed, band.slack * 4)
+  }
+}
+
+// The part of the table that's searched. Row i, column j is the first i old and first j new items.
+type Band { old_size: Size, new_size: Size, slack: Size }
+
+fn Band.first_column(self, row: Size) -> Size {
+  max(row + min(@new_size - @old_size, 0) - @slack, 0)
+}
+
+fn Band.last_column(self, row: Size) -> Size {
+  min(row + max(@new_size - @old_size, 0) + @slack, @new_size)
+}
+
+fn Band.cells(self) -> Int {
+  @old_size * min((@new_size - @old_size).abs() + 2 * @slack, @new_size)
+}
+
+// Which items the best way to a cell used last.
+type Move = both | old_only | new_only
+
+fn align_within(band: Band, is_gap: [Bool], score: fn(Size, Size) -> Int) -> List<Step> {
+  // This holds one row's totals, and is overwritten from left to right by the next row's.
+  var totals = List.filled_by(band.new_size + 1, column => -column * insertion_cost)
+  var moves = List<List<Move>>()
+  for i, gap in is_gap {
+    first = band.first_column(i + 1)
+    last_above = band.last_column(i)
+    var row = List.filled(band.last_column(i + 1) + 1 - first, Move.old_only)
+    var diagonal = totals[max(first - 1, 0)]
+    for column in first..first + row.size {
+      var best = if column <= last_above { totals[column] } else { Int.min_value() }
+      if column > first {
+        total = totals[column - 1] - (if gap { 0 } else { insertion_cost })
+        if total > best {
+          best = total
+          row[column - first] = :new_only
+        }
+      }
+
+      // A pair loses ties, so that an old item goes with the earliest of equally good new ones.
+      if column > 0 and not gap {
+        total = diagonal + score(i, column - 1)
+        if total > best {
+          best = total
+          row[column - first] = :both
+        }
+      }
+
+      diagonal = replace(edit totals[column], best)
+    }
+
+    moves.push(row)
+  }
+
+  trace_back(band, is_gap, moves)
+}
+
+fn trace_back(band: Band, is_gap: [Bool], moves: [List<Move>]) -> List<Step> {
+  var steps = List<Step>(), i = band.old_size, j = band.new_size
+  while i > 0 or j > 0 {
+    move = if i == 0 { Move.new_only } else { moves[i - 1][j - band.first_column(i)] }
+    match move {
+      :both => {
+        i -= 1
+        j -= 1
+        steps.push(:pair(i, j))
+      }
+      :old_only => {
+        i -= 1
+        steps.push(if is_gap[i] { :gap(i) } else { :dropped(i) })
+      }
+      :new_only => {
+        j -= 1
+        if i == 0 or not is_gap[i - 1] { steps.push(:inserted(j)) }
+      }
+    }
+  }
+
+  steps.reverse()
+  steps
+}

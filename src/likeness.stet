@@ -11,7 +11,7 @@ const least_likeness = 40
 const pairs_per_wildcard = 12
 
 // A line's pairs of bytes, hashed into a set of 512 bits so that comparing two is quick.
-pub type Sketch { bits: [u64; 8], size: Size, wildcards: Size }
+pub type Sketch { bits: [u64; 8], size: Size, pub readonly wildcards: Size }
 
 pub fn sketch(pieces: [Piece]) -> Sketch {
   var bits = [u64(0); 8]

@@ -29,7 +29,7 @@ pub fn matches(expected: [Expected], output: [List<u8>]) -> Bool {
       retry = (next, at)
     } else if next < expected.size
         and at < output.size
-        and matches_line(expected[next], output[at]) {
+        and expected[next].matches_line(output[at]) {
       next += 1
       at += 1
     } else if retry is some((after_gap, gap_end)) and at < output.size {
@@ -44,6 +44,10 @@ pub fn matches(expected: [Expected], output: [List<u8>]) -> Bool {
   true
 }
 
-fn matches_line(expected: Expected, line: [u8]) -> Bool {
-  expected is :line(pieces) and pattern.matches(pieces, line)
+pub fn Expected.matches_line(self, line: [u8]) -> Bool {
+  self is :line(pieces) and pattern.matches(pieces, line)
+}
+
+pub fn matches_anything(expected: [Expected]) -> Bool {
+  not expected.is_empty() and expected.all(item => item is :gap)
 }

@@ -1,0 +1,65 @@
+// Decides what becomes of one test. Each run proposes the expectation that it needs, and the test
+// is only updated if they all propose the same one.
+import ./expectation { Expected, Output }
+import ./pairing { Pairing }
+import ./pattern
+
+// A line of the new expectation, and the position of the old line whose place it takes.
+pub data Entry { expected: Expected, place: Size? }
+
+pub type Outcome = passes | updated(List<Entry>) | refused(Refusal)
+
+pub type Refusal =
+  | disagree(Disagreement)
+  | lost(Size)  // This expected line is between gaps, and nothing like it was printed.
+  | only_gaps   // The test would pass whatever is printed.
+
+// The first line that the first run and another one need to be different. None means no more lines.
+pub data Disagreement { other_run: Size, first_needs: Expected?, other_needs: Expected? }
+
+pub fn decide(expected: [Expected], runs: [Output]) -> Outcome {
+  if runs.all(run => expectation.matches(expected, run)) { return :passes }
+
+  pairings = pairing.pair_runs(expected, runs)
+  proposals = List.filled_by(runs.size, run => propose(expected, runs[run], pairings[run]))
+  if disagreement(proposals) is some(found) { return :refused(:disagree(found)) }
+  if pairings.filter_map(each => each.lost).min() is some(at) { return :refused(:lost(at)) }
+
+  lines = lines_of(proposals[0])
+  if expectation.matches_anything(lines) { return :refused(:only_gaps) }
+  if not runs.all(run => expectation.matches(lines, run)) {
+    panic("every run proposed this expectation, so each should match it")
+  }
+
+  :updated(proposals[0])
+}
+
+pub fn lines_of(entries: [Entry]) -> List<Expected> { entries.map(entry => entry.expected) }
+
+fn propose(expected: [Expected], output: [List<u8>], paired: Pairing) -> List<Entry> {
+  if expectation.matches(expected, output) {
+    return List.filled_by(expected.size, i => Entry { expected: expected[i], place: i })
+  }
+
+  paired.steps.filter_map(step => match step {
+    :gap(i) => Entry { expected: :gap, place: i }
+    :pair(i, j) if expected[i].matches_line(output[j]) => Entry { expected: expected[i], place: i }
+    :pair(i, j) => Entry { expected: :line(pattern.exactly(output[j])), place: i }
+    :inserted(j) => Entry { expected: :line(pattern.exactly(output[j])), place: none }
+    :dropped(_) => none
+  })
+}
+
+fn disagreement(proposals: [List<Entry>]) -> Disagreement? {
+  first = lines_of(proposals[0])
+  for other_run in 1..proposals.size {
+    other = lines_of(proposals[other_run])
+    for at in 0..max(first.size, other.size) {
+      if first.get(at) != other.get(at) {
+        return Disagreement { other_run, first_needs: first.get(at), other_needs: other.get(at) }
+      }
+    }
+  }
+
+  none
+}

@@ -1,0 +1,93 @@
+import ./samples { SampleExpected, SamplePrinted, expected_of, output_of }
+
+fn outcome_of(expected: Str, runs: [Str]) -> Outcome {
+  decide(expected_of(expected), runs.map(run => output_of(run)))
+}
+
+// Returns the new expectation, or a word for why there is none.
+fn after(expected: Str, runs: [Str]) -> Text {
+  match outcome_of(expected, runs) {
+    :passes => "(passes)"
+    :updated(entries) => entries.map(entry => entry.expected.spell().utf8_lossy()).join(";")
+    :refused(:disagree(_)) => "(disagree)"
+    :refused(:lost(_)) => "(lost)"
+    :refused(:only_gaps) => "(only gaps)"
+  }
+}
+
+test "runs may differ inside the wildcards" {
+  expect after("took *;...", ["took 1", "took 2;more"]) == "(passes)"
+  expect after("a;took *;...;z", ["b;took 1;z", "b;took 2;x;y;z"]) == "b;took *;...;z"
+}
+
+test "lines are replaced, added and removed" {
+  expect after("a;b;c", ["a;x;c"]) == "a;x;c"
+  expect after("a;* b;c", ["new;a;1 b", "new;a;2 b"]) == "new;a;* b"
+  expect after("", ["a;b"]) == "a;b"
+  expect after("a;b", [""]) == ""
+}
+
+test "new lines are escaped" { expect after("a", [`*;...;\`]) == `\*;\...;\\` }
+
+test "a gap doesn't swallow the replacement for a failing line" {
+  expect after("...;ok", ["x;fine", "y;z;fine"]) == "...;fine"
+  expect after("...;3 passed;...", ["x;3 tests passed;y", "3 tests passed"])
+    == "...;3 tests passed;..."
+}
+
+test "runs that differ outside the wildcards are refused" {
+  expect after("a", ["b", "c"]) == "(disagree)"
+  expect after("a", ["b", "b", "b;c"]) == "(disagree)"
+  expect after("a;*", ["1;a;x", "2;a;x"]) == "(disagree)"
+  expect outcome_of("a;b", ["x;b", "x;b", "x"]) == :refused(:disagree(Disagreement {
+    other_run: 2,
+    first_needs: expected_of("b")[0],
+    other_needs: none,
+  }))
+}
+
+test "a gap doesn't hide a line that varies" {
+  expect after("...;count=12", ["x;count=13", "x;count=14"]) == "(disagree)"
+  expect after("...;count=12;...", ["x;count=13;y", "x;count=14;y"]) == "(disagree)"
+  expect after("a;...", ["1;a", "2;a"]) == "(disagree)"
+  expect after("...;PASS;...", ["x;PASS;y", "x;FAIL;y"]) == "(disagree)"
+}
+
+test "a check is never given up to a gap" {
+  expect after("a;...;PASS;...", ["a;x;FAIL;y"]) == "(lost)"
+  expect after("...;ok", [""]) == "(only gaps)"
+}
+
+fn wildcard_count(lines: [Expected]) -> Int {
+  lines.sum(line => if line is :line(pieces) { pieces.count(each => each is :any_word) } else { 0 })
+}
+
+// The runs are one output with a few lines changed, so that they often agree.
+test "the rules hold for any expectation and runs" (
+  lines: List<SampleExpected>,
+  printed: List<SamplePrinted>,
+  changes: [(u8, SamplePrinted)?; 2],
+) {
+  expected = samples.expected_from(lines)
+  var runs = List.filled(3, samples.output_from(printed))
+  for run, change in changes {
+    if change is some((at, line)) and not printed.is_empty() {
+      runs[run][at % printed.size] = line.text.bytes
+    }
+  }
+
+  passing = runs.count(run => expectation.matches(expected, run))
+  match decide(expected, runs) {
+    :passes => expect passing == runs.size
+    :updated(entries) => {
+      updated = lines_of(entries)
+      expect passing == 0 and decide(updated, runs) == :passes
+      expect updated.count(line => line is :gap) == expected.count(line => line is :gap)
+      expect wildcard_count(updated) <= wildcard_count(expected)
+      expect entries.filter_map(entry => entry.place).is_sorted()
+      expect decide(expected, runs.reversed()) is :updated(others) and lines_of(others) == updated
+    }
+    :refused(:disagree(_)) => expect runs.any(run => run != runs[0])
+    :refused(:lost(_) | :only_gaps) => expect passing == 0 and expected.has(:gap)
+  }
+}

@@ -42,3 +42,9 @@ pub fn parse(contents: [u8]) -> List<Test> {
 
   tests
 }
+
+// Returns the line without an ending. An empty one gets no space for an editor to strip.
+pub fn expected_line(expected: Expected) -> List<u8> {
+  text = expected.spell()
+  concat([if text.is_empty() { "|" } else { "| " }, text])
+}

@@ -1,0 +1,95 @@
+// These tests run the real main on a simulated machine.
+import server/scenarios {
+  CommandResult, check_all_or_nothing, check_concurrent, read_file, run_command, write_file,
+}
+
+const greet = "# Greets.\n$ greet\n| Hello\n| took * ms\n$ version\n| 1\n"
+const updated_greet = "# Greets.\n$ greet\n| Hi\n| took * ms\n$ version\n| 1\n"
+const first_run = "$ greet\n> Hi\n> took 3 ms\n$ version\n> 1\n"
+const second_run = "$ greet\n> Hi\n> took 4 ms\n$ version\n> 1\n"
+
+fn with_tool(scene: fn()) {
+  scenarios.run(
+    main,
+    autostart: false,
+    files: [("a.t", greet), ("r1", first_run), ("r2", second_run)],
+    scene,
+  )
+}
+
+test "a failing test is updated, and then it passes" with scenarios {
+  with_tool(() => {
+    expect run_command("a.t r1 r2") == CommandResult {
+      stdout: "a.t:2: updated: $ greet\n1 updated, 1 already passing, 0 left alone\n",
+    }
+
+    expect read_file("a.t") == updated_greet
+    expect run_command("a.t r1 r2")
+      == CommandResult { stdout: "0 updated, 2 already passing, 0 left alone\n" }
+  })
+}
+
+test "a test whose runs disagree is reported, and the others are still updated" with scenarios {
+  with_tool(() => {
+    write_file("r3", second_run.replace("> 1", "> 2\x1b"))
+    stdout = """
+      a.t:2: updated: $ greet
+      a.t:5: left alone: $ version
+        the runs disagree outside the wildcards
+        r1 needs | 1
+        r3 needs | 2\\x1b
+      1 updated, 0 already passing, 1 left alone
+
+      """
+    expect run_command("a.t r1 r2 r3") == CommandResult { exit_code: 1, stdout }
+    expect read_file("a.t") == updated_greet
+  })
+}
+
+test "each other reason to leave a test alone is reported" with scenarios {
+  with_tool(() => {
+    write_file("b.t", "$ a\n| ...\n| PASS\n| ...\n$ b\n| ...\n| ok\n$ c\n")
+    write_file("r", "$ a\n> FAIL\n$ b\n")
+    stdout = """
+      b.t:1: left alone: $ a
+        this line is between two ..., and nothing like it was printed, so edit it by hand
+        | PASS
+      b.t:5: left alone: $ b
+        only ... would be left, and any output would pass
+      b.t:8: left alone: $ c
+        r doesn't have this command as often as the test file
+      0 updated, 0 already passing, 3 left alone
+
+      """
+    expect run_command("b.t r") == CommandResult { exit_code: 1, stdout }
+  })
+}
+
+fn expect_error(arguments: Str, message: Str) {
+  outcome = run_command(arguments)
+  expect outcome.exit_code == 2 and outcome.stderr == "update-expected: {message}\n"
+}
+
+test "input that's missing or malformed changes nothing" with scenarios {
+  with_tool(() => {
+    write_file("cut", "$ greet\n> H")
+    expect_error("x.t r1", "x.t: no such file or folder")
+    expect_error("a.t r1 r9", "r9: no such file or folder")
+    expect_error("a.t r1 cut", "cut:2: the recording is cut short")
+    expect_error("r1 r2", `r1:2: a line must begin with "$ ", "| " or "#"`)
+    expect run_command("a.t").exit_code == 2
+    expect read_file("a.t") == greet
+  })
+}
+
+test "whatever fails, the file is the old one or the new one" with scenarios {
+  with_tool(() => check_all_or_nothing("a.t r1 r2"))
+}
+
+test "two updates at once act as if one ran after the other" with scenarios {
+  with_tool(() => {
+    write_file("r3", "$ version\n> 2\n")
+    write_file("r4", "$ greet\n> Hi\n")
+    check_concurrent("a.t r3", "a.t r4")
+  })
+}

@@ -1,0 +1,60 @@
+// What the user is told.
+import printf
+import ./accept { Verdict }
+import ./expectation { Expected }
+import ./test_file { Test }
+
+pub type Tally { passing: Int = 0, updated: Int = 0, pub readonly left_alone: Int = 0 }
+
+pub fn Tally.new() -> Tally { Tally {} }
+
+pub fn Tally.add(edit self, verdict: Verdict) {
+  match verdict {
+    :decided(:passes) => @passing += 1
+    :decided(:updated(_)) => @updated += 1
+    :decided(:refused(_)) | :not_recorded(_) => @left_alone += 1
+  }
+}
+
+pub fn Tally.summary(self) -> Text {
+  "{@updated} updated, {@passing} already passing, {@left_alone} left alone"
+}
+
+// Returns the lines to print about a test. `runs` has the name of each recording.
+pub fn describe(file: Str, test_case: Test, verdict: Verdict, runs: [Text]) -> List<Text> {
+  outcome = if verdict is :decided(:updated(_)) { "updated" } else { "left alone" }
+  heading = "{file}:{test_case.at + 1}: {outcome}: $ {test_case.command.utf8_lossy()}"
+  lines: List<Text> = match verdict {
+    :decided(:passes) => []
+    :decided(:updated(_)) => [heading]
+    :decided(:refused(:disagree(found))) => [
+      heading,
+      "  the runs disagree outside the wildcards",
+      "  {runs[0]} needs {needed_line(found.first_needs)}",
+      "  {runs[found.other_run]} needs {needed_line(found.other_needs)}",
+    ]
+    :decided(:refused(:lost(at))) => [
+      heading,
+      "  this line is between two ..., and nothing like it was printed, so edit it by hand",
+      "  {test_file.expected_line(test_case.expected[at]).utf8_lossy()}",
+    ]
+    :decided(:refused(:only_gaps)) => [
+      heading,
+      "  only ... would be left, and any output would pass",
+    ]
+    :not_recorded(run) => [
+      heading,
+      "  {runs[run]} doesn't have this command as often as the test file",
+    ]
+  }
+
+  lines.map(line => printf.replace_control_chars(line))
+}
+
+fn needed_line(line: Expected?) -> Text {
+  if line is some(expected) {
+    test_file.expected_line(expected).utf8_lossy()
+  } else {
+    "no more lines"
+  }
+}

@@ -1,5 +1,5 @@
 // A test's expected lines, and whether a run's output matches them.
-import ./pattern { Pattern }
+import ./pattern { Pattern, Piece }
 
 // `...` is a gap, which stands for any number of lines.
 pub type Expected = line(Pattern) | gap
@@ -9,6 +9,11 @@ pub type Output = List<List<u8>>
 
 pub fn parse(text: [u8]) -> Expected {
   if text == "..." { :gap } else { :line(pattern.parse(text)) }
+}
+
+// A gap has none.
+pub fn Expected.pieces(self) -> [Piece] {
+  if self is :line(pieces) { pieces } else { [] }
 }
 
 pub fn Expected.spell(self) -> List<u8> {

@@ -51,3 +51,7 @@ pub fn likeness(expected: Sketch, printed: Sketch) -> Percent {
   sizes = expected.size + printed_size
   if common == 0 or 200 * common < least_likeness * sizes { 0 } else { 200 * common / sizes }
 }
+
+pub fn is_alike(expected: [Piece], printed: [u8]) -> Bool {
+  likeness(sketch(expected), sketch(pattern.exactly(printed))) > 0
+}

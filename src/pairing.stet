@@ -29,7 +29,7 @@ fn varying_anywhere(runs: [Output]) -> List<List<Bool>> {
 }
 
 fn pair_lines(expected: [Expected], output: [List<u8>], varies: [Bool]) -> Pairing {
-  patterns = expected.map(item => if item is :line(pieces) { pieces[..] } else { [] })
+  patterns = expected.map(item => item.pieces())
   wanted = patterns.map(pieces => likeness.sketch(pieces))
   printed = output.map(line => likeness.sketch(pattern.exactly(line)))
   steps = align.align(expected.map(item => item is :gap), output.size, (i, j) => {

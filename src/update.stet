@@ -3,6 +3,7 @@
 import ./expectation { Expected, Output }
 import ./pairing { Pairing }
 import ./pattern
+import ./reword
 
 // A line of the new expectation, and the position of the old line whose place it takes.
 pub data Entry { expected: Expected, place: Size? }
@@ -21,7 +22,9 @@ pub fn decide(expected: [Expected], runs: [Output]) -> Outcome {
   if runs.all(run => expectation.matches(expected, run)) { return :passes }
 
   pairings = pairing.pair_runs(expected, runs)
-  proposals = List.filled_by(runs.size, run => propose(expected, runs[run], pairings[run]))
+  partners = partners_in_all_runs(expected.size, runs, pairings)
+  proposals =
+    List.filled_by(runs.size, run => propose(expected, runs[run], pairings[run], partners))
   if disagreement(proposals) is some(found) { return :refused(:disagree(found)) }
   if pairings.filter_map(each => each.lost).min() is some(at) { return :refused(:lost(at)) }
 
@@ -36,7 +39,24 @@ pub fn decide(expected: [Expected], runs: [Output]) -> Outcome {
 
 pub fn lines_of(entries: [Entry]) -> List<Expected> { entries.map(entry => entry.expected) }
 
-fn propose(expected: [Expected], output: [List<u8>], paired: Pairing) -> List<Entry> {
+// Returns the lines of output that go with each expected line.
+fn partners_in_all_runs(size: Size, runs: [Output], pairings: [Pairing]) -> List<List<[u8]>> {
+  var partners = List.filled(size, List<[u8]>())
+  for run, paired in pairings {
+    for step in paired.steps {
+      if step is :pair(i, j) { partners[i].push(runs[run][j]) }
+    }
+  }
+
+  partners
+}
+
+fn propose(
+  expected: [Expected],
+  output: [List<u8>],
+  paired: Pairing,
+  partners: [List<[u8]>],
+) -> List<Entry> {
   if expectation.matches(expected, output) {
     return List.filled_by(expected.size, i => Entry { expected: expected[i], place: i })
   }
@@ -44,7 +64,10 @@ fn propose(expected: [Expected], output: [List<u8>], paired: Pairing) -> List<En
   paired.steps.filter_map(step => match step {
     :gap(i) => Entry { expected: :gap, place: i }
     :pair(i, j) if expected[i].matches_line(output[j]) => Entry { expected: expected[i], place: i }
-    :pair(i, j) => Entry { expected: :line(pattern.exactly(output[j])), place: i }
+    :pair(i, j) => Entry {
+      expected: :line(reword.reword(expected[i].pieces(), output[j], partners[i])),
+      place: i,
+    }
     :inserted(j) => Entry { expected: :line(pattern.exactly(output[j])), place: none }
     :dropped(_) => none
   })

@@ -27,6 +27,12 @@ test "lines are replaced, added and removed" {
   expect after("a;b", [""]) == ""
 }
 
+test "a reworded line keeps its wildcard" {
+  expect after("took * ms", ["hi;done in 1 ms", "hi;done in 2 ms"]) == "hi;done in * ms"
+  expect after("...;took * ms;...", ["a;done in 1 ms", "done in 2 ms;b"]) == "...;done in * ms;..."
+  expect after("took * ms", ["done in 1 ms", "done at 2 ms"]) == "(disagree)"
+}
+
 test "new lines are escaped" { expect after("a", [`*;...;\`]) == `\*;\...;\\` }
 
 test "a gap doesn't swallow the replacement for a failing line" {

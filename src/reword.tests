@@ -1,0 +1,54 @@
+// Rewords the pattern for the first of the lines, which are from different runs.
+fn reworded(failing: Str, lines: [Str]) -> Text {
+  pieces = reword(pattern.parse(failing), lines[0], lines.map(line => line.bytes))
+  pattern.spell(pieces).utf8_lossy()
+}
+
+test "a wildcard follows the word that varies" {
+  expect reworded("took * ms", ["done in 3 ms", "done in 14 ms"]) == "done in * ms"
+  expect reworded("took *", ["took about x", "took about y"]) == "took about *"
+  expect reworded("*", ["\tid  a ", "\tid  b "]) == "\tid  *\\x20"
+  expect reworded("* files in * ms", ["took 1 ms for 2 files", "took 3 ms for 4 files"])
+    == "took * ms for * files"
+  expect reworded("Copied * files to dest", ["Files copied to dest: 3", "Files copied to dest: 4"])
+    == "Files copied to dest: *"
+}
+
+test "a wildcard is kept in its surroundings, even if its word doesn't vary" {
+  expect reworded("took * ms", ["done in 3 ms"]) == "done in * ms"
+  expect reworded("Saved to *", ["Saved to file /tmp/x"]) == "Saved to file *"
+  expect reworded("Hello there, *", ["Hello again, Ann"]) == "Hello again, *"
+  expect reworded("Time: *", ["time 12"]) == "time *"
+}
+
+test "a wildcard isn't left on a word that has nothing to do with it" {
+  expect reworded("took * ms", ["error: disk full"]) == "error: disk full"
+  expect reworded("Copied * files to dest", ["Files copied to dest: 3"])
+    == "Files copied to dest: 3"
+}
+
+test "a wildcard isn't moved or added to cover a fixed word that varies" {
+  expect reworded("3 of *", ["4 of 7", "5 of 7"]) == "4 of *"
+  expect reworded("Ann *", ["Bob left", "Cy left"]) == "Bob left"
+  expect reworded("count 3 *", ["count: 4 7", "count: 5 7"]) == "count: 4 *"
+  expect reworded("took *", ["spent 1 of 2", "spent 3 of 4"]) == "spent * of 2"
+}
+
+table SampleWord | expected: Str | printed: Str {
+  plain          | "a"           | "a"
+  wild           | "*"           | "1"
+  star           | `\*`          | "*"
+  other          | "b"           | "c"
+  blank          | ""            | "\t"
+}
+
+test "the new line matches, and has no more wildcards than the old" (
+  old_words: List<SampleWord>,
+  lines: [List<SampleWord>; 2],
+) {
+  failing = pattern.parse(old_words.map(word => word.expected).join(" "))
+  printed = lines.map(words => words.map(word => word.printed).join(" "))
+  pieces = reword(failing, printed[0], [printed[1].bytes])
+  expect pattern.matches(pieces, printed[0]) and pattern.parse(pattern.spell(pieces)) == pieces
+  expect pieces.count(piece => piece is :any_word) <= failing.count(piece => piece is :any_word)
+}

@@ -2,7 +2,7 @@
 import ./align { Step }
 import ./expectation { Expected, Output }
 import ./likeness
-import ./pattern
+import ./pattern { Piece }
 
 // Among equally good lines, a wildcard goes with one that varies and plain text with one that
 // doesn't. It's less than an insertion costs, so it never draws a line into a gap's territory.
@@ -61,4 +61,35 @@ fn drop_unanchored(take steps: List<Step>, is_anchor: fn(Size, Size) -> Bool) ->
   }
 
   Pairing { steps, lost }
+}
+
+// Finds the wildcard lines that still match, but out of order. Maps the position of each in the
+// output to its position in the expectation.
+pub fn moved_lines(expected: [Expected], output: [List<u8>], steps: [Step]) -> Map<Size, Size> {
+  var homeless = List<Size>(), unclaimed = List<Size>()
+  for step in steps {
+    match step {
+      :gap(_) => {}
+      :dropped(i) => homeless.push(i)
+      :inserted(j) => unclaimed.push(j)
+      :pair(i, j) => if not expected[i].matches_line(output[j]) {
+        unclaimed.push(j)
+        if not likeness.is_alike(expected[i].pieces(), output[j]) { homeless.push(i) }
+      }
+    }
+  }
+
+  var moved = Map<Size, Size>()
+  for i in homeless.filter(i => can_move(expected[i].pieces())) {
+    if unclaimed.find_where(j => expected[i].matches_line(output[j])) is some(at) {
+      moved[unclaimed.remove(at)] = i
+    }
+  }
+
+  moved
+}
+
+// A line of nothing but wildcards would match lines that have nothing to do with it.
+fn can_move(pieces: [Piece]) -> Bool {
+  pieces.has(:any_word) and pieces.any(piece => piece is :byte(_) and not piece.is_blank())
 }

@@ -61,16 +61,31 @@ fn propose(
     return List.filled_by(expected.size, i => Entry { expected: expected[i], place: i })
   }
 
+  moved = pairing.moved_lines(expected, output, paired.steps)
+  has_moved = Set.of(moved.values())
   paired.steps.filter_map(step => match step {
     :gap(i) => Entry { expected: :gap, place: i }
-    :pair(i, j) if expected[i].matches_line(output[j]) => Entry { expected: expected[i], place: i }
-    :pair(i, j) => Entry {
-      expected: :line(reword.reword(expected[i].pieces(), output[j], partners[i])),
-      place: i,
-    }
-    :inserted(j) => Entry { expected: :line(pattern.exactly(output[j])), place: none }
     :dropped(_) => none
+    :inserted(j) => Entry {
+      expected: moved_or_exact(expected, moved.get(j), output[j]),
+      place: none,
+    }
+    :pair(i, j) => {
+      line = if expected[i].matches_line(output[j]) {
+        expected[i]
+      } else if moved.has(j) or has_moved.has(i) {
+        moved_or_exact(expected, moved.get(j), output[j])
+      } else {
+        Expected.line(reword.reword(expected[i].pieces(), output[j], partners[i]))
+      }
+
+      Entry { expected: line, place: i }
+    }
   })
+}
+
+fn moved_or_exact(expected: [Expected], moved_from: Size?, line: [u8]) -> Expected {
+  if moved_from is some(i) { expected[i] } else { :line(pattern.exactly(line)) }
 }
 
 fn disagreement(proposals: [List<Entry>]) -> Disagreement? {

@@ -33,6 +33,18 @@ test "a reworded line keeps its wildcard" {
   expect after("took * ms", ["done in 1 ms", "done at 2 ms"]) == "(disagree)"
 }
 
+test "a line that has moved keeps its wildcard" {
+  expect after("took * ms;a;b", ["a;b;took 1 ms", "a;b;took 2 ms"]) == "a;b;took * ms"
+  expect after("took * ms;a;b;c", ["x;a;b;took 1 ms"]) == "x;a;b;took * ms"
+  expect after("took * ms;a;b", ["a;b;took 1 ms;took 2 ms"]) == "a;b;took * ms;took 2 ms"
+}
+
+test "a line doesn't move if it has no words of its own, or was reworded in place" {
+  expect after("*;a;b", ["a;b;1", "a;b;2"]) == "(disagree)"
+  expect after("took * ms;a;b;spent * ms", ["took 1 s;a;b;took 2 ms", "took 3 s;a;b;took 4 ms"])
+    == "took * s;a;b;took * ms"
+}
+
 test "new lines are escaped" { expect after("a", [`*;...;\`]) == `\*;\...;\\` }
 
 test "a gap doesn't swallow the replacement for a failing line" {

@@ -12,11 +12,12 @@ import ./test_file { Test }
 data Options {
   tests: cli.File,  // the test file
   runs: Runs,       // a recording of each run
+  dry_run: Bool,    // show the changes as a diff, and save nothing
 }
 
 type Runs = List<cli.File> where it.size > 0
 
-Options is cli.Cli { tests as "TESTS", runs as "RUN" }
+Options is cli.Cli { tests as "TESTS", runs as "RUN", dry_run as "-n --dry-run" }
 
 const program = "update-expected"
 
@@ -43,9 +44,20 @@ fn save_accepted(path: Path, recordings: [Recording]) -> List<(Test, Verdict)> {
   verdicts
 }
 
-fn update_file(path: Path, runs: [Path], edit tally: Tally) {
+fn preview_accepted(path: Path, recordings: [Recording]) -> List<(Test, Verdict)> {
+  contents = io.read(path)
+  accepted = accept.accept(contents, recordings)
+  for line in report.diff_lines("{path}", contents, accepted.contents) { Console.print(line) }
+  accepted.verdicts
+}
+
+fn update_file(path: Path, runs: [Path], is_dry_run: Bool, edit tally: Tally) {
   recordings = runs.map(run => read_recording(run))
-  verdicts = save_accepted(path, recordings) catch syntax.Error(mistake) {
+  verdicts = (if is_dry_run {
+    preview_accepted(path, recordings)
+  } else {
+    save_accepted(path, recordings)
+  }) catch syntax.Error(mistake) {
     fail syntax_problem(path, mistake)
   }
 
@@ -63,7 +75,12 @@ fn complain(message: Str) {
 fn main() -> u8 {
   options = cli.read<Options>(program) catch e { return cli.report(e) }
   var tally = Tally()
-  update_file(options.tests.path(), options.runs.map(run => run.path()), edit tally) catch e {
+  update_file(
+    options.tests.path(),
+    options.runs.map(run => run.path()),
+    options.dry_run,
+    edit tally,
+  ) catch e {
     match e {
       FileProblem(problem) => complain(problem.message)
       io.Error(problem) => complain("{problem.unquoted()}")
@@ -72,6 +89,8 @@ fn main() -> u8 {
     return 2
   }
 
-  Console.print(tally.summary())
+  Console.print(
+    tally.summary() + (if options.dry_run { " (dry run: nothing was saved)" } else { "" })
+  )
   if tally.left_alone > 0 { 1 } else { 0 }
 }

@@ -65,6 +65,28 @@ test "each other reason to leave a test alone is reported" with scenarios {
   })
 }
 
+test "a dry run shows the change and saves nothing" with scenarios {
+  with_tool(() => {
+    stdout = """
+      --- a.t
+      +++ a.t
+      @@ -1,6 +1,6 @@
+       # Greets.
+       $ greet
+      -| Hello
+      +| Hi
+       | took * ms
+       $ version
+       | 1
+      a.t:2: updated: $ greet
+      1 updated, 1 already passing, 0 left alone (dry run: nothing was saved)
+
+      """
+    expect run_command("--dry-run a.t r1 r2") == CommandResult { stdout }
+    expect read_file("a.t") == greet
+  })
+}
+
 fn expect_error(arguments: Str, message: Str) {
   outcome = run_command(arguments)
   expect outcome.exit_code == 2 and outcome.stderr == "update-expected: {message}\n"

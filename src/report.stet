@@ -1,4 +1,5 @@
 // What the user is told.
+import diff
 import printf
 import ./accept { Verdict }
 import ./expectation { Expected }
@@ -57,4 +58,13 @@ fn needed_line(line: Expected?) -> Text {
   } else {
     "no more lines"
   }
+}
+
+// This is for reading, and not for patch, since it's made safe to show in a terminal.
+pub fn diff_lines(file: Str, before: [u8], after: [u8]) -> List<Text> {
+  if before == after { return [] }
+
+  text = "--- {file}\n+++ {file}\n{diff.unified(before, after, 3).utf8_lossy()}"
+  text.lines()
+    .map(line => line.split('\t').map(part => printf.replace_control_chars(part)).join("\t"))
 }

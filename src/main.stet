@@ -8,10 +8,10 @@ import ./report { Tally }
 import ./syntax
 import ./test_file { Test }
 
-// Writes the output of recorded runs into the expectations of a test file.
+// Writes the output of recorded runs into the expectations of test files.
 data Options {
-  tests: cli.File,  // the test file
-  runs: Runs,       // a recording of each run
+  tests: cli.File,  // a test file, or a folder of files named *.t
+  runs: Runs,       // each run's recording, or its folder of *.t.out recordings
   dry_run: Bool,    // show the changes as a diff, and save nothing
 }
 
@@ -23,6 +23,36 @@ const program = "update-expected"
 
 // Why a file couldn't be handled, in words for the user.
 type FileProblem { message: Text }
+
+// A test file, and its recording from each run.
+data Job { tests: Path, runs: List<Path> }
+
+// Hidden folders, such as .git, are passed over.
+fn find_jobs(tests: Path, runs: [Path]) -> List<Job> {
+  if not is_folder(tests) { return [Job { tests, runs }] }
+  for run in runs {
+    if not is_folder(run) { fail io.error(run, :not_folder) }
+  }
+
+  var jobs = List<Job>()
+  for entry in io.walk(tests, below => not "/{below}".contains("/.")) {
+    if entry.stat.kind == :folder or not entry.name.ends_with(".t") { continue }
+    recordings =
+      runs.map(run => run.inside("{entry.name}.out") else panic("a listed name is valid"))
+    if recordings.any(path => io.exists(path)) {
+      jobs.push(Job { tests: entry.path, runs: recordings })
+    } else {
+      Console.print(printf.replace_control_chars("{entry.path}: skipped, since no run recorded it"))
+    }
+  }
+
+  jobs
+}
+
+fn is_folder(path: Path) -> Bool {
+  stat = io.stat(path) else fail io.error(path, :missing)
+  stat.kind == :folder
+}
 
 fn syntax_problem(path: Path, mistake: syntax.Error) -> FileProblem {
   FileProblem { message: "{path}:{mistake.line_number}: {mistake.message}" }
@@ -51,8 +81,9 @@ fn preview_accepted(path: Path, recordings: [Recording]) -> List<(Test, Verdict)
   accepted.verdicts
 }
 
-fn update_file(path: Path, runs: [Path], is_dry_run: Bool, edit tally: Tally) {
-  recordings = runs.map(run => read_recording(run))
+fn update_file(job: Job, is_dry_run: Bool, edit tally: Tally) {
+  path = job.tests
+  recordings = job.runs.map(run => read_recording(run))
   verdicts = (if is_dry_run {
     preview_accepted(path, recordings)
   } else {
@@ -61,7 +92,7 @@ fn update_file(path: Path, runs: [Path], is_dry_run: Bool, edit tally: Tally) {
     fail syntax_problem(path, mistake)
   }
 
-  run_names: List<Text> = runs.map(run => "{run}")
+  run_names: List<Text> = job.runs.map(run => "{run}")
   for (test_case, verdict) in verdicts {
     tally.add(verdict)
     for line in report.describe("{path}", test_case, verdict, run_names) { Console.print(line) }
@@ -74,23 +105,30 @@ fn complain(message: Str) {
 
 fn main() -> u8 {
   options = cli.read<Options>(program) catch e { return cli.report(e) }
-  var tally = Tally()
-  update_file(
-    options.tests.path(),
-    options.runs.map(run => run.path()),
-    options.dry_run,
-    edit tally,
-  ) catch e {
-    match e {
-      FileProblem(problem) => complain(problem.message)
-      io.Error(problem) => complain("{problem.unquoted()}")
-    }
-
+  jobs = find_jobs(options.tests.path(), options.runs.map(run => run.path())) catch e {
+    complain("{e.unquoted()}")
     return 2
   }
 
-  Console.print(
-    tally.summary() + (if options.dry_run { " (dry run: nothing was saved)" } else { "" })
-  )
-  if tally.left_alone > 0 { 1 } else { 0 }
+  if jobs.is_empty() {
+    complain("{options.tests.path()}: no test file here was recorded")
+    return 2
+  }
+
+  // One bad file doesn't hold up the others.
+  var tally = Tally(), has_failed = false
+  for job in jobs {
+    update_file(job, options.dry_run, edit tally) catch e {
+      complain(match e {
+        FileProblem(problem) => problem.message
+        io.Error(problem) => "{problem.unquoted()}"
+      })
+
+      has_failed = true
+    }
+  }
+
+  note = if options.dry_run { " (dry run: nothing was saved)" } else { "" }
+  Console.print("{tally.summary()}{note}")
+  if has_failed { 2 } else if tally.left_alone > 0 { 1 } else { 0 }
 }

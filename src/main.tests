@@ -104,6 +104,51 @@ test "input that's missing or malformed changes nothing" with scenarios {
   })
 }
 
+fn with_suite(scene: fn()) {
+  files: List<(Str, [u8])> = [
+    ("tests/a.t", greet),
+    ("one/a.t.out", first_run),
+    ("two/a.t.out", second_run),
+    ("tests/sub/a.t", "$ x\n"),
+    ("one/sub/a.t.out", "$ x\n> y\n"),
+    ("two/sub/a.t.out", "$ x\n> y\n"),
+    ("tests/unrun.t", "$ x\n"),
+    ("tests/data.txt", "junk"),
+    ("tests/.git/b.t", "junk"),
+  ]
+  scenarios.run(main, autostart: false, files: files, scene)
+}
+
+test "a folder of tests is updated from folders of recordings" with scenarios {
+  with_suite(() => {
+    stdout = """
+      tests/unrun.t: skipped, since no run recorded it
+      tests/a.t:2: updated: $ greet
+      tests/sub/a.t:1: updated: $ x
+      2 updated, 1 already passing, 0 left alone
+
+      """
+    expect run_command("tests one two") == CommandResult { stdout }
+    expect read_file("tests/a.t") == updated_greet and read_file("tests/sub/a.t") == "$ x\n| y\n"
+  })
+}
+
+test "a file that only some runs recorded is left alone, and the others go on" with scenarios {
+  with_suite(() => {
+    write_file("three/sub/a.t.out", "$ x\n> y\n")
+    expect_error("tests one three", "three/a.t.out: no such file or folder")
+    expect read_file("tests/a.t") == greet and read_file("tests/sub/a.t") == "$ x\n| y\n"
+  })
+}
+
+test "the wrong folders are refused" with scenarios {
+  with_suite(() => {
+    expect_error("tests one nowhere", "nowhere: no such file or folder")
+    expect_error("tests one/a.t.out", "one/a.t.out: it isn't a folder")
+    expect_error("one tests", "one: no test file here was recorded")
+  })
+}
+
 test "whatever fails, the file is the old one or the new one" with scenarios {
   with_tool(() => check_all_or_nothing("a.t r1 r2"))
 }

@@ -1,0 +1,41 @@
+#!/bin/sh
+# Runs inputs that are far larger than hand-written tests through the built program.
+set -eu
+
+# Prints the format, for each number from 1 to the count.
+repeat() { awk -v count="$1" -v format="$2" 'BEGIN { for (i = 1; i <= count; i++) printf format, i, i }'; }
+
+check() {
+  "$PROGRAM" a.t run1 run2 > report
+  cmp expected a.t
+}
+
+# Many tests, all reworded.
+repeat 20000 '# test %d\n$ run %d\n| took * ms\n' > a.t
+repeat 20000 '# test %d\n$ run %d\n| done in * ms\n' > expected
+repeat 20000 '$ run %d\n> done in 1%d ms\n' > run1
+repeat 20000 '$ run %d\n> done in 2%d ms\n' > run2
+check
+
+# A long expectation, with a change at each end.
+{ echo '$ run'; echo '| first'; repeat 100000 '| line %d took *\n'; } > a.t
+{ echo '$ run'; repeat 100000 '| line %d took *\n'; echo '| last'; } > expected
+for run in 1 2; do
+  { echo '$ run'; repeat 100000 "> line %d took $run%d\n"; echo '> last'; } > run$run
+done
+check
+
+# A long expectation, with every line reworded.
+{ echo '$ run'; repeat 3000 '| step %d took * ms\n'; } > a.t
+{ echo '$ run'; repeat 3000 '| step %d done in * ms\n'; } > expected
+for run in 1 2; do { echo '$ run'; repeat 3000 "> step %d done in $run%d ms\n"; } > run$run; done
+check
+
+# A reworded line in the middle of a long output that varies.
+printf '$ run\n| ...\n| Total: * files\n| ...\n' > a.t
+printf '$ run\n| ...\n| In total, * files\n| ...\n' > expected
+for run in 1 2; do
+  { echo '$ run'; repeat ${run}00000 "> noise $run%d\n"; echo "> In total, $run files"
+    repeat 200000 '> more %d\n'; } > run$run
+done
+check

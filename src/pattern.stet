@@ -47,9 +47,32 @@ fn first_piece(text: [u8]) -> (Piece, Size)? {
   }
 }
 
+// Where the word that begins at `at` ends.
+spec fn word_end(line: [u8], at: Int) -> Int {
+  claim at <= result and (result <= line.size or result == at)
+  decreases line.size - at
+
+  if 0 <= at < line.size and not is_blank(line[at]) { word_end(line, at + 1) } else { at }
+}
+
+// What it means for the pieces from `next` on to match the line from `at` on.
+pub spec fn fits(pattern: [Piece], next: Int, line: [u8], at: Int) -> Bool {
+  decreases pattern.size - next
+
+  if not (0 <= next < pattern.size) { return at == line.size }
+  match pattern[next] {
+    :byte(byte) => line.get(at) == byte and fits(pattern, next + 1, line, at + 1)
+    :any_word => word_end(line, at) > at and fits(pattern, next + 1, line, word_end(line, at))
+  }
+}
+
 pub fn matches(pattern: [Piece], line: [u8]) -> Bool {
+  claim result == fits(pattern, 0, line, 0)
+
   var at = 0
-  for piece in pattern {
+  for next, piece in pattern {
+    invariant 0 <= at <= line.size and fits(pattern, 0, line, 0) == fits(pattern, next, line, at)
+
     if at == line.size { return false }
     match piece {
       :byte(byte) => {
@@ -58,7 +81,12 @@ pub fn matches(pattern: [Piece], line: [u8]) -> Bool {
       }
       :any_word => {
         if is_blank(line[at]) { return false }
-        while at < line.size and not is_blank(line[at]) { at += 1 }
+        spec start = at
+        while at < line.size and not is_blank(line[at]) {
+          invariant start <= at <= line.size and word_end(line, at) == word_end(line, start)
+
+          at += 1
+        }
       }
     }
   }
@@ -68,6 +96,22 @@ pub fn matches(pattern: [Piece], line: [u8]) -> Bool {
 
 // Returns the pattern that matches this line and no other.
 pub fn exactly(line: [u8]) -> Pattern { line.map(byte => Piece.byte(byte)) }
+
+pub proof fn exactly_matches_one_line(line: [u8], other: [u8]) {
+  claim matches(exactly(line), other) == (other == line)
+
+  plain_pieces_fit(exactly(line), line, other, 0)
+}
+
+proof fn plain_pieces_fit(pattern: [Piece], line: [u8], other: [u8], at: Int) {
+  require pattern.size == line.size, 0 <= at <= line.size
+  require every i in 0..line.size { pattern[i] == :byte(line[i]) }
+  claim fits(pattern, at, other, at)
+    == (other.size == line.size and every i in at..line.size { other[i] == line[i] })
+  decreases line.size - at
+
+  if at < line.size { plain_pieces_fit(pattern, line, other, at + 1) }
+}
 
 // Spells a pattern for a test file. Besides what would be read as a wildcard, it escapes what an
 // editor might change or a terminal might act on.

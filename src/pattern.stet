@@ -16,6 +16,9 @@ pub fn Piece.is_blank(self) -> Bool { self is :byte(byte) and is_blank(byte) }
 
 // Reads a pattern as it's written in a test file.
 pub fn parse(text: [u8]) -> Pattern {
+  claim if succeeds { is_readable(text) and result == pieces_in(text) }
+  claim if is_readable(text) and not pieces_in(text).has(:any_word) { succeeds }
+
   pattern = decode(text) else fail Mistake.bad_escape
   for word in pattern.split_where(piece => piece.is_blank()) {
     if word.size > 1 and word.has(:any_word) { fail Mistake.star_in_word }
@@ -24,9 +27,68 @@ pub fn parse(text: [u8]) -> Pattern {
   pattern
 }
 
+// How many bytes spell the piece that the text starts with, or 0 if it doesn't start with one.
+spec fn spelled_size(text: [u8]) -> Int {
+  claim 0 <= result <= text.size
+
+  if text.size == 0 { return 0 }
+  if text[0] != '\\' { return 1 }
+  if text.size >= 2 and text[1] is '\\' | '*' | '.' { return 2 }
+  if text.size >= 4 and text[1] == 'x' and digit_of(text[2]) < 16 and digit_of(text[3]) < 16 {
+    4
+  } else {
+    0
+  }
+}
+
+spec fn spelled_piece(text: [u8]) -> Piece {
+  match spelled_size(text) {
+    1 if text[0] != '*' => :byte(text[0])
+    2 => :byte(text[1])
+    4 => :byte(u8(digit_of(text[2]) * 16 + digit_of(text[3])))
+    else => :any_word
+  }
+}
+
+pub spec fn is_readable(text: [u8]) -> Bool {
+  decreases text.size
+
+  if spelled_size(text) == 0 { text.size == 0 } else { is_readable(text[spelled_size(text)..]) }
+}
+
+pub spec fn pieces_in(text: [u8]) -> [Piece] {
+  decreases text.size
+
+  if spelled_size(text) == 0 {
+    []
+  } else {
+    [spelled_piece(text)] + pieces_in(text[spelled_size(text)..])
+  }
+}
+
+proof fn reads_in_two_parts(front: [u8], back: [u8]) {
+  require is_readable(front)
+  claim is_readable(front + back) == is_readable(back)
+  claim pieces_in(front + back) == pieces_in(front) + pieces_in(back)
+  decreases front.size
+
+  if front.size > 0 {
+    size = spelled_size(front)
+    prove spelled_size(front + back) == size and spelled_piece(front + back) == spelled_piece(front)
+    prove (front + back)[size..] == front[size..] + back
+    reads_in_two_parts(front[size..], back)
+  }
+}
+
 fn decode(text: [u8]) -> Pattern? {
+  claim (result is not none) == is_readable(text)
+  claim if result is some(pattern) { pattern == pieces_in(text) }
+
   var pattern = Pattern(), at = 0
   while at < text.size {
+    invariant 0 <= at <= text.size and is_readable(text) == is_readable(text[at..])
+    invariant pieces_in(text) == pattern + pieces_in(text[at..])
+
     (piece, size) = try first_piece(text[at..])
     pattern.push(piece)
     at += size
@@ -37,6 +99,11 @@ fn decode(text: [u8]) -> Pattern? {
 
 // Returns the piece that the text starts with, and how many bytes spell it.
 fn first_piece(text: [u8]) -> (Piece, Size)? {
+  claim (result is none) == (spelled_size(text) == 0)
+  claim if result is some((piece, size)) {
+    piece == spelled_piece(text) and size == spelled_size(text)
+  }
+
   match text {
     ['\\', 'x', high, low, ..] =>
       (:byte(u8((try high.to_digit(16)) * 16 + (try low.to_digit(16)))), 4)
@@ -116,30 +183,38 @@ proof fn plain_pieces_fit(pattern: [Piece], line: [u8], other: [u8], at: Int) {
 // Spells a pattern for a test file. Besides what would be read as a wildcard, it escapes what an
 // editor might change or a terminal might act on.
 pub fn spell(pattern: [Piece]) -> List<u8> {
+  claim is_readable(result) and pieces_in(result) == pattern
+  claim result != "...".bytes and every byte in result { byte != '\n' and byte != '\r' }
+
+  if pattern == exactly("...") { return copy `\...`.bytes }
+
   keeps_unicode = is_printable_unicode(pattern)
   var text = List<u8>()
   for at, piece in pattern {
-    match piece {
-      :any_word => text.push('*')
-      :byte(byte) => {
-        is_invisible = if is_blank(byte) {
-          at == pattern.size - 1
-        } else {
-          byte < ' ' or byte == 0x7f
-        }
+    invariant is_readable(text) and pieces_in(text) == pattern[..at]
+    invariant every byte in text { byte != '\n' and byte != '\r' }
 
-        if is_invisible or (byte >= 0x80 and not keeps_unicode) {
-          text.extend(['\\', 'x', hex_digit(byte / 16), hex_digit(byte % 16)])
-        } else if byte is '\\' | '*' or (at == 0 and pattern == exactly("...")) {
-          text.extend(['\\', byte])
-        } else {
-          text.push(byte)
-        }
-      }
-    }
+    spelled = spell_piece(piece, at == pattern.size - 1, keeps_unicode)
+    proof reads_in_two_parts(text, spelled)
+    text.append(spelled)
   }
 
   text
+}
+
+fn spell_piece(piece: Piece, is_last: Bool, keeps_unicode: Bool) -> List<u8> {
+  claim is_readable(result) and pieces_in(result) == [piece]
+  claim every byte in result { byte != '\n' and byte != '\r' }
+
+  :byte(byte) = piece else return ['*']
+  is_invisible = if is_blank(byte) { is_last } else { byte < ' ' or byte == 0x7f }
+  if is_invisible or (byte >= 0x80 and not keeps_unicode) {
+    ['\\', 'x', hex_digit(byte / 16), hex_digit(byte % 16)]
+  } else if byte is '\\' | '*' {
+    ['\\', byte]
+  } else {
+    [byte]
+  }
 }
 
 fn hex_digit(value: u8) -> u8 {

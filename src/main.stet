@@ -8,6 +8,13 @@ import ./report { Tally }
 import ./syntax
 import ./test_file { Test }
 
+// Files only change by being replaced whole, and never in a dry run.
+claim never uses files except [files.read, io.update]
+
+claim before io.update(_, _, _, _) {
+  any cli.read<Options>(_, _, _, _, _) returned options { not options.dry_run }
+}
+
 // Writes the output of recorded runs into the expectations of test files.
 data Options {
   tests: cli.File,  // a test file, or a folder of files named *.t
@@ -82,6 +89,9 @@ fn preview_accepted(path: Path, recordings: [Recording]) -> List<(Test, Verdict)
 }
 
 fn update_file(job: Job, is_dry_run: Bool, edit tally: Tally) {
+  claim if is_dry_run { io.update never called }
+  claim before io.update(saved, _, _, _) { identical(saved, job.tests) }
+
   path = job.tests
   recordings = job.runs.map(run => read_recording(run))
   verdicts = (if is_dry_run {

@@ -19,6 +19,21 @@ pub type Refusal =
 pub data Disagreement { other_run: Size, first_needs: Expected?, other_needs: Expected? }
 
 pub fn decide(expected: [Expected], runs: [Output]) -> Outcome {
+  claim (result is :passes) == every run in runs { expectation.fits(expected, 0, run, 0) }
+  claim if result is :updated(entries) {
+    every run in runs { expectation.fits(lines_of(entries), 0, run, 0) }
+  }
+
+  // A flaky test, which passes in some runs and fails in others, is never updated.
+  claim if result is :updated(_) {
+    every run in runs { not expectation.fits(expected, 0, run, 0) }
+  }
+
+  // An updated test can still fail.
+  claim if result is :updated(entries) {
+    entries.is_empty() or any entry in entries { entry.expected is :line(_) }
+  }
+
   if runs.all(run => expectation.matches(expected, run)) { return :passes }
 
   pairings = pairing.pair_runs(expected, runs)
@@ -57,6 +72,8 @@ fn propose(
   paired: Pairing,
   partners: [List<[u8]>],
 ) -> List<Entry> {
+  claim if expectation.fits(expected, 0, output, 0) { lines_of(result) == expected }
+
   if expectation.matches(expected, output) {
     return List.filled_by(expected.size, i => Entry { expected: expected[i], place: i })
   }
@@ -89,6 +106,8 @@ fn moved_or_exact(expected: [Expected], moved_from: Size?, line: [u8]) -> Expect
 }
 
 fn disagreement(proposals: [List<Entry>]) -> Disagreement? {
+  claim (result is none) == every each in proposals { lines_of(each) == lines_of(proposals[0]) }
+
   first = lines_of(proposals[0])
   for other_run in 1..proposals.size {
     other = lines_of(proposals[other_run])

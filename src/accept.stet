@@ -2,6 +2,7 @@
 import ./expectation { Output }
 import ./recording { Recording }
 import ./rewrite { Edits }
+import ./syntax
 import ./test_file { Test }
 import ./update { Outcome }
 
@@ -10,6 +11,8 @@ pub type Verdict = decided(Outcome) | not_recorded(run: Size)
 pub data Accepted { contents: List<u8>, verdicts: List<(Test, Verdict)> }
 
 pub fn accept(contents: [u8], recordings: [Recording]) -> Accepted {
+  claim if succeeds { reads_back(contents, result) }
+
   tests = test_file.parse(contents)
   var counts = Map<List<u8>, Int>()
   for each in tests { counts.increment(each.command) }
@@ -23,7 +26,37 @@ pub fn accept(contents: [u8], recordings: [Recording]) -> Accepted {
     verdicts.push((each, verdict))
   }
 
-  Accepted { contents: edits.apply(contents), verdicts }
+  accepted = Accepted { contents: edits.apply(contents), verdicts }
+  if not reads_back(contents, accepted) {
+    panic("the edits should have changed just what was decided")
+  }
+
+  accepted
+}
+
+// Hand-written files are at stake, so the new contents are read again before anyone can save them.
+// They must have the expectations that were decided on, and all the old commands and comments.
+fn reads_back(before: [u8], accepted: Accepted) -> Bool {
+  tests = test_file.parse(accepted.contents) catch _ { return false }
+  decided = accepted.verdicts.map(((old_test, verdict)) => match verdict {
+    :decided(:updated(entries)) => update.lines_of(entries)
+    else => old_test.expected
+  })
+
+  tests.map(each => each.expected) == decided and keeps_other_lines(before, accepted.contents)
+}
+
+// A last line that had no ending may have gained one.
+fn keeps_other_lines(before: [u8], after: [u8]) -> Bool {
+  old_text = without_expected_lines(before)
+  gained = without_expected_lines(after).strip_prefix(old_text) else return false
+  gained.is_empty() or (not old_text.ends_with("\n") and (gained == "\n" or gained == "\r\n"))
+}
+
+fn without_expected_lines(contents: [u8]) -> List<u8> {
+  syntax.lines_with_endings(contents)
+    .filter(line => not line.starts_with("|"))
+    .flat_map(line => line)
 }
 
 // A run that lacks the test may have crashed before it, so the other runs can't speak for it.

@@ -14,6 +14,18 @@ test "each test is judged by itself" {
   expect accepted.verdicts[3].1 == :not_recorded(1)
 }
 
+test "the last check rejects contents that differ from what was decided" {
+  before = "# note\n$ a\n| old\n$ b"
+  accepted = accept_runs(before, ["$ a\n> new\n$ b\n> x\n"])
+  expect accepted.contents == "# note\n$ a\n| new\n$ b\n| x\n".bytes
+  (from, to) =
+    each(("note", "NOTE"), ("new", "old"), ("$ b", "$ c"), ("| x", "x"), ("x\n", "x\n\n"))
+  expect not reads_back(before, Accepted {
+    ..accepted,
+    contents: accepted.contents.replace(from, to),
+  })
+}
+
 data SampleTest {
   lines: List<SampleExpected?>,  // None is a comment.
   printed: List<SamplePrinted>,

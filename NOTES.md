@@ -4,7 +4,8 @@
 - **SPEC.md gives no formats.** Those of test files, recordings and wildcards are our own.
 - **What if a failing line is next to a `...`, and the output in its place varies?** The line may
   have gone, or it may have begun to vary, and the runs can't show which. We take it as a
-  disagreement, since deleting the line would hide a flaky test.
+  disagreement, since deleting the line would hide a flaky test. But if that output is unlike the
+  failing line, and like other lines that a `...` covers, the line has gone and is deleted.
 - **What if a failing line is between two `...`, and nothing like it was printed?** No line of the
   output is known to replace it, so the test is left alone and reported, even if the runs agree.
 

@@ -1,7 +1,7 @@
 // Decides which line of a run's output goes with each expected line.
 import ./align { Step }
 import ./expectation { Expected, Output }
-import ./likeness
+import ./likeness { Sketch }
 import ./pattern { Piece }
 
 // Among equally good lines, a wildcard goes with one that varies and plain text with one that
@@ -14,7 +14,21 @@ pub data Pairing { steps: List<Step>, lost: Size? }
 
 pub fn pair_runs(expected: [Expected], runs: [Output]) -> List<Pairing> {
   varying = if expected.has(:gap) { varying_anywhere(runs) } else { varying_in_place(runs) }
-  List.filled_by(runs.size, run => pair_lines(expected, runs[run], varying[run]))
+  alignments = List.filled_by(runs.size, run => align_lines(expected, runs[run], varying[run]))
+  var in_gaps = List<Sketch>()
+  for run, steps in alignments { in_gaps.append(taken_by_gaps(runs[run], steps)) }
+
+  List.filled_by(runs.size, run => {
+    output = runs[run]
+    var paired = drop_unanchored(alignments[run], (i, j) => is_anchor(expected[i], output[j]))
+    return_to_gaps(edit paired.steps, (i, j) => {
+      varying[run][j]
+        and not is_anchor(expected[i], output[j])
+        and resembles_any(output[j], in_gaps)
+    })
+
+    paired
+  })
 }
 
 // For each line of each run, whether some other run has something else at its position.
@@ -28,21 +42,60 @@ fn varying_anywhere(runs: [Output]) -> List<List<Bool>> {
   runs.map(run => run.map(line => line_sets.any(lines => not lines.has(line))))
 }
 
-fn pair_lines(expected: [Expected], output: [List<u8>], varies: [Bool]) -> Pairing {
+fn align_lines(expected: [Expected], output: [List<u8>], varies: [Bool]) -> List<Step> {
   patterns = expected.map(item => item.pieces())
   wanted = patterns.map(pieces => likeness.sketch(pieces))
   printed = output.map(line => likeness.sketch(pattern.exactly(line)))
-  steps = align.align(expected.map(item => item is :gap), output.size, (i, j) => {
+  align.align(expected.map(item => item is :gap), output.size, (i, j) => {
     bonus = if (wanted[i].wildcards > 0) == varies[j] { suits_variation } else { 0 }
     if pattern.matches(patterns[i], output[j]) { return align.unchanged + bonus }
 
     // Even an unrelated line scores, so a failing line is replaced and not swallowed by a gap.
     1 + likeness.likeness(wanted[i], printed[j]) + bonus
   })
+}
 
-  drop_unanchored(steps, (i, j) => {
-    pattern.matches(patterns[i], output[j]) or likeness.likeness(wanted[i], printed[j]) > 0
-  })
+// Whether there's more to go by than the line's position.
+fn is_anchor(expected: Expected, line: [u8]) -> Bool {
+  expected.matches_line(line) or likeness.is_alike(expected.pieces(), line)
+}
+
+fn taken_by_gaps(output: [List<u8>], steps: [Step]) -> List<Sketch> {
+  var is_taken = List.filled(output.size, true)
+  for step in steps {
+    if step is :pair(_, j) | :inserted(j) { is_taken[j] = false }
+  }
+
+  var taken = List<Sketch>()
+  for j, line in output {
+    if is_taken[j] { taken.push(likeness.sketch(pattern.exactly(line))) }
+  }
+
+  taken
+}
+
+fn resembles_any(line: [u8], others: [Sketch]) -> Bool {
+  sketch = likeness.sketch(pattern.exactly(line))
+  others.any(other => likeness.likeness(sketch, other) > 0)
+}
+
+// When a line beside a gap is no longer printed, it's paired with one of the gap's own lines. This
+// gives such lines back, working outward from each gap.
+fn return_to_gaps(edit steps: List<Step>, belongs_in_gap: fn(Size, Size) -> Bool) {
+  // The second pass sees the steps reversed, so it covers the lines before each gap.
+  for _ in 0..2 {
+    var is_beside_gap = false
+    for edit step in steps {
+      match step {
+        :gap(_) => is_beside_gap = true
+        :dropped(_) => {}
+        :pair(i, j) if is_beside_gap and belongs_in_gap(i, j) => step = :dropped(i)
+        :pair(_, _) | :inserted(_) => is_beside_gap = false
+      }
+    }
+
+    steps.reverse()
+  }
 }
 
 // Lines between two gaps could be anywhere, unless one of them matches or resembles its partner.

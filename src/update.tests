@@ -53,6 +53,17 @@ test "a gap doesn't swallow the replacement for a failing line" {
     == "...;3 tests passed;..."
 }
 
+test "a line that's gone is removed, and not replaced by one of a gap's lines" {
+  runs = ["start;compiling a.c;compiling b.c;end", "start;compiling c.c;end", "start;end"]
+  expect after("start;reading config;...;end", runs) == "start;...;end"
+
+  // Two failing lines leave the gap nothing to compare with, until a run has a third line.
+  expect after("start;...;one;took * ms;end", runs) == "(disagree)"
+  longer = "start;compiling d.c;compiling e.c;compiling f.c;end"
+  expect after("start;...;one;took * ms;end", [runs[0], runs[1], longer]) == "start;...;end"
+  expect after("...;ok", ["compiling a.c;compiling b.c;12", "compiling c.c;13"]) == "(disagree)"
+}
+
 test "runs that differ outside the wildcards are refused" {
   expect after("a", ["b", "c"]) == "(disagree)"
   expect after("a", ["b", "b", "b;c"]) == "(disagree)"

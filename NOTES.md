@@ -18,3 +18,23 @@
 5. Output is never mistaken for a wildcard: a line that's written for me matches just that text.
 6. An update never leaves me with a test that passes whatever is printed.
 7. A test file is never left half written, and a dry run writes nothing.
+
+## Other rules
+- Tests are found in a recording by their command. A repeated command is paired in order. If any
+  run lacks a test's command, or has it a different number of times, the test is left alone.
+- Commands that only a recording has are ignored.
+- In a folder, a test file that no run recorded is skipped with a note. It's an error if only some
+  runs recorded it, or if no file was recorded at all. Hidden folders are passed over.
+- A bad file doesn't stop the others from being updated. Each file is saved by itself.
+- A recording that doesn't end with a newline is refused as cut short. Exit codes aren't recorded,
+  nor is whether an output ended with a newline. A carriage return in output is part of it.
+- A `...` is always kept. New output that it can cover isn't written out, unless it replaces a
+  failing line.
+- A `*` is dropped if its word doesn't vary and nothing around it shows where it belongs.
+- A line with a `*` and some text of its own follows its output to a new position. A comment above
+  it stays where it was.
+- A test is left alone if updating it would leave only `...`.
+- New lines also escape control characters, invalid UTF-8 and a space or tab at the end.
+- New lines end as the file's first line does, with LF or CR LF. A last line that has no ending gets
+  one only if it's replaced or a line is added after it.
+- With thousands of changed lines in one test, more lines than necessary may be replaced.

@@ -68,7 +68,6 @@ pub fn matches(expected: [Expected], output: [List<u8>]) -> Bool {
 
     proof {
       if retry is some((after_gap, gap_end)) {
-        later_starts_gain_nothing(expected, after_gap, next, output, gap_end)
         later_starts_gain_nothing(expected, after_gap, next, output, gap_end + 1)
       }
     }

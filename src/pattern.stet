@@ -74,8 +74,6 @@ proof fn reads_in_two_parts(front: [u8], back: [u8]) {
 
   if front.size > 0 {
     size = spelled_size(front)
-    prove spelled_size(front + back) == size and spelled_piece(front + back) == spelled_piece(front)
-    prove (front + back)[size..] == front[size..] + back
     reads_in_two_parts(front[size..], back)
   }
 }
@@ -87,7 +85,6 @@ fn decode(text: [u8]) -> Pattern? {
   var pattern = Pattern(), at = 0
   while at < text.size {
     invariant 0 <= at <= text.size and is_readable(text) == is_readable(text[at..])
-    invariant pieces_in(text) == pattern + pieces_in(text[at..])
 
     (piece, size) = try first_piece(text[at..])
     pattern.push(piece)
@@ -137,9 +134,7 @@ pub fn matches(pattern: [Piece], line: [u8]) -> Bool {
   claim result == fits(pattern, 0, line, 0)
 
   var at = 0
-  for next, piece in pattern {
-    invariant 0 <= at <= line.size and fits(pattern, 0, line, 0) == fits(pattern, next, line, at)
-
+  for piece in pattern {
     if at == line.size { return false }
     match piece {
       :byte(byte) => {

@@ -116,7 +116,7 @@ spec fn word_end(line: [u8], at: Int) -> Int {
   claim at <= result and (result <= line.size or result == at)
   decreases line.size - at
 
-  if 0 <= at < line.size and not is_blank(line[at]) { word_end(line, at + 1) } else { at }
+  if 0 <= at < line.size and line[at] is not ' ' | '\t' { word_end(line, at + 1) } else { at }
 }
 
 // What it means for the pieces from `next` on to match the line from `at` on.
@@ -134,7 +134,10 @@ pub fn matches(pattern: [Piece], line: [u8]) -> Bool {
   claim result == fits(pattern, 0, line, 0)
 
   var at = 0
-  for piece in pattern {
+  for next, piece in pattern {
+    // What's been compared so far matches, so the answer depends on the rest alone.
+    invariant 0 <= at <= line.size and fits(pattern, 0, line, 0) == fits(pattern, next, line, at)
+
     if at == line.size { return false }
     match piece {
       :byte(byte) => {

@@ -160,3 +160,121 @@ test "two updates at once act as if one ran after the other" with scenarios {
     check_concurrent("a.t r3", "a.t r4")
   })
 }
+
+// A test that checks some lines of a listing, and ignores the rest.
+fn listing_test(lines: [Str]) -> Text {
+  "$ check\n| ...\n{lines.map(line => "| {line}\n").join("")}| ...\n"
+}
+
+fn listing_run(lines: [Str]) -> Text { "$ check\n{lines.map(line => "> {line}\n").join("")}" }
+
+fn with_listing(tests: Str, first: Str, second: Str, scene: fn()) {
+  scenarios.run(
+    main,
+    autostart: false,
+    files: [("a.t", tests), ("run1", first), ("run2", second)],
+    scene,
+  )
+}
+
+fn expect_replaced(failing: Str, replacement: Str) {
+  stdout = """
+    --- a.t
+    +++ a.t
+    @@ -1,4 +1,4 @@
+     $ check
+     | ...
+    -| {failing}
+    +| {replacement}
+     | ...
+    a.t:1: updated: $ check
+    1 updated, 0 already passing, 0 left alone (dry run: nothing was saved)
+
+    """
+  expect run_command("--dry-run a.t run1 run2") == CommandResult { stdout }
+  expect run_command("a.t run1 run2").exit_code == 0
+  expect read_file("a.t") == listing_test([replacement])
+}
+
+const sort_left_alone = """
+  a.t:1: left alone: $ check
+    this line is between two ..., and no one printed line stands out to replace it, so edit it by hand
+    | PASS sort
+
+  """
+
+test "a check on one line of a listing stays with that line" with scenarios {
+  run = listing_run(["PASS eval", "FAIL sort", "PASS export"])
+  with_listing(listing_test(["PASS sort"]), run, run, () => {
+    expect_replaced("PASS sort", "FAIL sort")
+  })
+}
+
+test "a check on a listing keeps its wildcard, wherever each run prints its line" with scenarios {
+  with_listing(
+    listing_test(["test sort ok in * ms"]),
+    listing_run(["test parse ok in 3 ms", "test sort: FAILED in 7 ms", "test export ok in 4 ms"]),
+    listing_run(["test export ok in 5 ms", "test parse ok in 2 ms", "test sort: FAILED in 9 ms"]),
+    () => expect_replaced("test sort ok in * ms", "test sort: FAILED in * ms"),
+  )
+}
+
+test "a check on a listing follows a name whose case has changed" with scenarios {
+  run = listing_run(["Checked parse: clean", "Checked Search: clean", "Checked upload: clean"])
+  with_listing(listing_test(["Checking search: clean"]), run, run, () => {
+    expect_replaced("Checking search: clean", "Checked Search: clean")
+  })
+}
+
+test "a check on a line that has gone from a listing is left alone" with scenarios {
+  check = listing_test(["PASS sort"])
+  run = listing_run(["PASS eval", "PASS export", "PASS upload"]) + "$ greet\n> hello\n"
+  with_listing(check + "$ greet\n| hi\n", run, run, () => {
+    expect run_command("a.t run1 run2") == CommandResult {
+      exit_code: 1,
+      stdout: "{sort_left_alone}a.t:5: updated: $ greet\n1 updated, 0 already passing, 1 left alone\n",
+    }
+
+    expect read_file("a.t") == check + "$ greet\n| hello\n"
+    write_file("old", listing_run(["PASS eval", "PASS sort"]) + "$ greet\n> hello\n")
+    expect run_command("a.t old")
+      == CommandResult { stdout: "0 updated, 2 already passing, 0 left alone\n" }
+  })
+}
+
+test "a check that two lines of a listing could replace is left alone" with scenarios {
+  run = listing_run(["PASS export", "FAIL sort"])
+  with_listing(listing_test(["PASS sort"]), run, run, () => {
+    stdout = "{sort_left_alone}0 updated, 0 already passing, 1 left alone\n"
+    expect run_command("a.t run1 run2") == CommandResult { exit_code: 1, stdout }
+    expect read_file("a.t") == listing_test(["PASS sort"])
+  })
+}
+
+test "the report on a listing quotes the first check, and says if any line is like it"
+    with scenarios {
+  tests = listing_test(["PASS sort", "PASS merge"]) + "$ remote\n| ...\n| PASS sort\n| ...\n"
+  run = listing_run(["PASS eval", "PASS cache", "PASS upload"])
+    + "$ remote\n> connecting\n> timed out\n"
+  with_listing(tests, run, run, () => {
+    rest = """
+      a.t:6: left alone: $ remote
+        this line is between two ..., and nothing like it was printed, so edit it by hand
+        | PASS sort
+      0 updated, 0 already passing, 2 left alone
+
+      """
+    expect run_command("a.t run1 run2")
+      == CommandResult { exit_code: 1, stdout: sort_left_alone + rest }
+    expect read_file("a.t") == tests
+  })
+}
+
+test "a check on a listing that's now empty isn't deleted" with scenarios {
+  tests = "$ check\n| start\n| ...\n| PASS sort\n| ...\n| end\n"
+  run = listing_run(["start", "end"])
+  with_listing(tests, run, run, () => {
+    expect run_command("a.t run1 run2").exit_code == 1
+    expect read_file("a.t") == tests
+  })
+}

@@ -1,3 +1,4 @@
+import ./likeness
 import ./samples { SampleExpected, SamplePrinted, expected_of, output_of }
 
 fn outcome_of(expected: Str, runs: [Str]) -> Outcome {
@@ -118,5 +119,97 @@ test "the rules hold for any expectation and runs" (
     }
     :refused(:disagree(_)) => expect runs.any(run => run != runs[0])
     :refused(:lost(_) | :only_gaps) => expect passing == 0 and expected.has(:gap)
+  }
+}
+
+// The lines of a listing are much alike, and differ in a verdict or a name.
+table ListingVerdict | text: Str {
+  pass               | "PASS"
+  failure            | "FAIL"
+  timed              | "ok in 3 ms:"
+}
+
+table ListingName | text: Str {
+  sort            | "sort"
+  shouted         | "Sort!"
+  longer          | "sort_2"
+  accented        | "sorté"
+  merge           | "merge"
+  export          | "export"
+}
+
+data ListingLine { verdict: ListingVerdict, name: ListingName }
+type Listing = List<ListingLine> where it.size <= 5
+
+fn ListingLine.text(self) -> Text { "{@verdict.text} {@name.text}" }
+
+// This is written from the rule's words, and shares nothing with the code.
+fn plain_terms(line: Str) -> List<Text> {
+  var spaced = ""
+  for char in line.lower_ascii().chars {
+    spaced.push_char(
+      if char is 'a'..='z' | '0'..='9' | '_' or Int(char) > 127 { char } else { ' ' }
+    )
+  }
+
+  spaced.words().map(word => "{word}")
+}
+
+fn has_own_term_of(check: Str, printed: [Text], at: Size) -> Bool {
+  plain_terms(check).any(term => {
+    plain_terms(printed[at]).has(term) and printed.count(line => plain_terms(line).has(term)) == 1
+  })
+}
+
+// Each check has a gap on both sides. None is a line of the run that no check is like.
+test "a check between gaps is never lost, or moved to a line that nothing singles out" (
+  checks: [ListingLine?; 3],
+  lines: List<ListingLine?>,
+  has_heading: Bool,
+  has_total: Bool,
+) {
+  wanted = checks.filter_map(check => check.map(line => line.text()))
+  heading = if has_heading { "--;" } else { "" }
+  total = if has_total { ";--" } else { "" }
+  expected = expected_of("{heading}...{wanted.map(check => ";{check};...").join("")}{total}")
+  printed: List<Text> =
+    lines.first_items(6).map(line => if line is some(each) { each.text() } else { "--" })
+  :updated(entries) = decide(expected, [output_of(printed.join(";"))]) else return
+
+  updated = lines_of(entries)
+    .split_where(line => line is :gap)
+    .map(block => block.map(line => line.spell().utf8_lossy()))
+  for n, check in wanted {
+    expect updated[n + 1].has(check)
+      or (updated[n + 1] is [line]
+        and printed.find(line) is some(at)
+        and has_own_term_of(check, printed, at))
+  }
+}
+
+// The lines before "start" and after "end" are out of the check's reach, but their terms count.
+test "a failing check between gaps is replaced just when one line in its reach qualifies" (
+  check: ListingLine,
+  before: ListingLine?,
+  inside: Listing,
+  beyond: ListingLine?,
+) {
+  head: List<Text> = if before is some(line) { [line.text(), "start"] } else { ["start"] }
+  tail: List<Text> = if beyond is some(line) { ["end", line.text()] } else { ["end"] }
+  failing = check.text()
+  printed = (head + inside.map(line => line.text()) + tail).filter(line => line != failing)
+  reach = printed.find("start") else panic("it was added")
+  reach_end = printed.find("end") else panic("it was added")
+  qualifying = List.filled_by(printed.size, at => at).filter(at => {
+    reach < at < reach_end
+      and likeness.is_alike(pattern.parse(failing), printed[at])
+      and has_own_term_of(failing, printed, at)
+  })
+
+  expected = "...;start;...;{failing};...;end;..."
+  if qualifying is [at] {
+    expect after(expected, [printed.join(";")]) == "...;start;...;{printed[at]};...;end;..."
+  } else {
+    expect outcome_of(expected, [printed.join(";")]) is :refused(_)
   }
 }

@@ -1,13 +1,9 @@
 # Notes
 
 ## Open questions
-- **SPEC.md gives no formats.** Those of test files, recordings and wildcards are our own.
-- **What if a failing line is next to a `...`, and the output in its place varies?** The line may
-  have gone, or it may have begun to vary, and the runs can't show which. We take it as a
-  disagreement, since deleting the line would hide a flaky test. But if that output is unlike the
-  failing line, and like other lines that a `...` covers, the line has gone and is deleted.
-- **What if a failing line is between two `...`, and nothing like it was printed?** No line of the
-  output is known to replace it, so the test is left alone and reported, even if the runs agree.
+- **What if lines that fail together between two `...` have replacements in another order?** They
+  can't all be placed, and going by position would swap one check for another. So the test is left
+  alone, and the report quotes the first of them.
 
 ## Rules that must always hold
 1. An updated expectation matches every supplied run of its test.
@@ -18,6 +14,9 @@
 5. Output is never mistaken for a wildcard: a line that's written for me matches just that text.
 6. An update never leaves me with a test that passes whatever is printed.
 7. A test file is never left half written, and a dry run writes nothing.
+8. A check that stands alone between two `...` is never moved to a line that shares with it only
+   what other printed lines have too.
+9. A test that's left alone stays the same byte for byte.
 
 ## Other rules
 - Tests are found in a recording by their command. A repeated command is paired in order. If any
@@ -30,6 +29,13 @@
   nor is whether an output ended with a newline. A carriage return in output is part of it.
 - A `...` is always kept. New output that it can cover isn't written out, unless it replaces a
   failing line.
+- If a failing line is next to a `...` and the output in its place varies, the runs disagree. But if
+  that output is unlike the failing line, and like other lines that a `...` covers, the line has
+  gone and is deleted. README.md's rule for a line between two `...` comes first.
+- A failing line between two `...` could stand wherever it leaves room for the lines outside them
+  that still match, or that are like their replacements. If lines that fail together there have the
+  same replacement, the one that's more like it gets it.
+- "Nothing like it was printed" means nothing like the quoted line, anywhere in any run.
 - A `*` is dropped if its word doesn't vary and nothing around it shows where it belongs.
 - A line with a `*` and some text of its own follows its output to a new position. A comment above
   it stays where it was.

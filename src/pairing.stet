@@ -3,10 +3,14 @@ import ./align { Step }
 import ./expectation { Expected, Output }
 import ./likeness { Sketch }
 import ./pattern { Piece }
+import ./placing { Replacements }
 
 // Among equally good lines, a wildcard goes with one that varies and plain text with one that
 // doesn't. It's less than an insertion costs, so it never draws a line into a gap's territory.
 const suits_variation = align.insertion_cost / 2
+
+// A loose line goes with its replacement however far off that is, but not at the cost of a match.
+const replaces_loose_line = align.unchanged >> 8
 
 // `lost` is the first expected line that's between two gaps, with nothing to show which line of
 // the output replaces it. Such lines are dropped in `steps`.
@@ -14,13 +18,14 @@ pub data Pairing { steps: List<Step>, lost: Size? }
 
 pub fn pair_runs(expected: [Expected], runs: [Output]) -> List<Pairing> {
   varying = if expected.has(:gap) { varying_anywhere(runs) } else { varying_in_place(runs) }
-  alignments = List.filled_by(runs.size, run => align_lines(expected, runs[run], varying[run]))
+  alignments = List.filled_by(runs.size, run => align_run(expected, runs[run], varying[run]))
   var in_gaps = List<Sketch>()
-  for run, steps in alignments { in_gaps.append(taken_by_gaps(runs[run], steps)) }
+  for run, (steps, _) in alignments { in_gaps.append(taken_by_gaps(runs[run], steps)) }
 
   List.filled_by(runs.size, run => {
     output = runs[run]
-    var paired = drop_unanchored(alignments[run], (i, j) => is_anchor(expected[i], output[j]))
+    (steps, replacements) = alignments[run]
+    var paired = drop_unplaced(placing.blocks_of(expected, output, steps), replacements)
     return_to_gaps(edit paired.steps, (i, j) => {
       varying[run][j]
         and not is_anchor(expected[i], output[j])
@@ -42,11 +47,40 @@ fn varying_anywhere(runs: [Output]) -> List<List<Bool>> {
   runs.map(run => run.map(line => line_sets.any(lines => not lines.has(line))))
 }
 
-fn align_lines(expected: [Expected], output: [List<u8>], varies: [Bool]) -> List<Step> {
+// It takes one alignment to learn which lines are loose, and another to put them in their places.
+fn align_run(
+  expected: [Expected],
+  output: [List<u8>],
+  varies: [Bool],
+) -> (List<Step>, Replacements) {
+  steps = align_lines(expected, output, varies, Replacements())
+
+  // A line that only has its position to go by doesn't keep a loose line from its replacement.
+  var anchored = copy steps
+  return_to_gaps(edit anchored, (i, j) => not is_anchor(expected[i], output[j]))
+  replacements = placing.find_replacements(expected, output, anchored)
+  if replacements.all((_, j) => j is none) { return (steps, replacements) }
+
+  (align_lines(expected, output, varies, replacements), replacements)
+}
+
+fn align_lines(
+  expected: [Expected],
+  output: [List<u8>],
+  varies: [Bool],
+  replacements: Replacements,
+) -> List<Step> {
   patterns = expected.map(item => item.pieces())
   wanted = patterns.map(pieces => likeness.sketch(pieces))
   printed = output.map(line => likeness.sketch(pattern.exactly(line)))
+  loose = List.filled_by(expected.size, i => replacements.get(i))
   align.align(expected.map(item => item is :gap), output.size, (i, j) => {
+    // If two loose lines have the same replacement, the closer one gets it.
+    if loose[i] is some(replacement) {
+      if replacement != j { return 1 }
+      return replaces_loose_line + likeness.likeness(wanted[i], printed[j])
+    }
+
     bonus = if (wanted[i].wildcards > 0) == varies[j] { suits_variation } else { 0 }
     if pattern.matches(patterns[i], output[j]) { return align.unchanged + bonus }
 
@@ -98,18 +132,14 @@ fn return_to_gaps(edit steps: List<Step>, belongs_in_gap: fn(Size, Size) -> Bool
   }
 }
 
-// Lines between two gaps could be anywhere, unless one of them matches or resembles its partner.
-fn drop_unanchored(take steps: List<Step>, is_anchor: fn(Size, Size) -> Bool) -> Pairing {
-  gaps = List.filled_by(steps.size, at => at).filter(at => steps[at] is :gap(_))
-  var lost: Size? = none
-  for n in 1..gaps.size {
-    edit between = steps[gaps[n - 1]..gaps[n]]
-    if between.any(step => step is :pair(i, j) and is_anchor(i, j)) { continue }
-    for edit step in between {
-      if step is :pair(i, _) {
-        lost = lost else i
-        step = :dropped(i)
-      }
+fn drop_unplaced(blocks: [placing.Block], replacements: Replacements) -> Pairing {
+  var steps = List<Step>(), lost: Size? = none
+  for block in blocks {
+    if block.is_loose and not block.is_placed(replacements) {
+      lost = lost else block.lines()[0]
+      steps.append(block.lines().map(i => Step.dropped(i)))
+    } else {
+      steps.extend(block.steps)
     }
   }
 

@@ -39,6 +39,12 @@ pub fn describe(file: Str, test_case: Test, verdict: Verdict, runs: [Text]) -> L
       "  this line is between two ..., and nothing like it was printed, so edit it by hand",
       "  {test_file.expected_line(test_case.expected[at]).utf8_lossy()}",
     ]
+    :decided(:refused(:unclear(at))) => [
+      heading,
+      "  this line is between two ..., and no one printed line stands out to replace it, "
+        + "so edit it by hand",
+      "  {test_file.expected_line(test_case.expected[at]).utf8_lossy()}",
+    ]
     :decided(:refused(:only_gaps)) => [
       heading,
       "  only ... would be left, and any output would pass",

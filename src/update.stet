@@ -1,6 +1,7 @@
 // Decides what becomes of one test. Each run proposes the expectation that it needs, and the test
 // is only updated if they all propose the same one.
 import ./expectation { Expected, Output }
+import ./likeness
 import ./pairing { Pairing }
 import ./pattern
 import ./reword
@@ -12,8 +13,9 @@ pub type Outcome = passes | updated(List<Entry>) | refused(Refusal)
 
 pub type Refusal =
   | disagree(Disagreement)
-  | lost(Size)  // This expected line is between gaps, and nothing like it was printed.
-  | only_gaps   // The test would pass whatever is printed.
+  | lost(Size)     // This expected line is between gaps, and nothing like it was printed.
+  | unclear(Size)  // This one is between gaps, and none of the lines like it stands out.
+  | only_gaps      // The test would pass whatever is printed.
 
 // The first line that the first run and another one need to be different. None means no more lines.
 pub data Disagreement { other_run: Size, first_needs: Expected?, other_needs: Expected? }
@@ -41,7 +43,7 @@ pub fn decide(expected: [Expected], runs: [Output]) -> Outcome {
   proposals =
     List.filled_by(runs.size, run => propose(expected, runs[run], pairings[run], partners))
   if disagreement(proposals) is some(found) { return :refused(:disagree(found)) }
-  if pairings.filter_map(each => each.lost).min() is some(at) { return :refused(:lost(at)) }
+  if unplaced_line(expected, runs, pairings) is some(refusal) { return :refused(refusal) }
 
   lines = lines_of(proposals[0])
   if expectation.matches_anything(lines) { return :refused(:only_gaps) }
@@ -53,6 +55,15 @@ pub fn decide(expected: [Expected], runs: [Output]) -> Outcome {
 }
 
 pub fn lines_of(entries: [Entry]) -> List<Expected> { entries.map(entry => entry.expected) }
+
+// With no output at all, the reason that's given is that only gaps would be left.
+fn unplaced_line(expected: [Expected], runs: [Output], pairings: [Pairing]) -> Refusal? {
+  at = try pairings.filter_map(each => each.lost).min()
+  if runs.all(run => run.is_empty()) { return none }
+
+  has_alike = runs.any(run => run.any(line => likeness.is_alike(expected[at].pieces(), line)))
+  if has_alike { :unclear(at) } else { :lost(at) }
+}
 
 // Returns the lines of output that go with each expected line.
 fn partners_in_all_runs(size: Size, runs: [Output], pairings: [Pairing]) -> List<List<[u8]>> {

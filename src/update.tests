@@ -12,6 +12,7 @@ fn after(expected: Str, runs: [Str]) -> Text {
     :updated(entries) => entries.map(entry => entry.expected.spell().utf8_lossy()).join(";")
     :refused(:disagree(_)) => "(disagree)"
     :refused(:lost(_)) => "(lost)"
+    :refused(:unclear(_)) => "(unclear)"
     :refused(:only_gaps) => "(only gaps)"
   }
 }
@@ -85,7 +86,59 @@ test "a gap doesn't hide a line that varies" {
 
 test "a check is never given up to a gap" {
   expect after("a;...;PASS;...", ["a;x;FAIL;y"]) == "(lost)"
-  expect after("...;ok", [""]) == "(only gaps)"
+  expect after("a;...;PASS;...;b", ["a;b"]) == "(lost)"
+  expect after(each("...;ok", "...;ok;..."), [""]) == "(only gaps)"
+}
+
+test "a check between gaps is only replaced from where it could stand" {
+  expected = "...;start;...;PASS sort;...;end;..."
+  expect after(expected, ["PASS eval;start;FAIL sort;end"]) == "...;start;...;FAIL sort;...;end;..."
+  expect after(expected, ["FAIL sort;start;PASS eval;PASS export;end"]) == "(unclear)"
+  expect after(expected, ["FAIL sort;start;end"]) == "(unclear)"
+  expect after(expected, ["sort;start;PASS eval;FAIL sort;PASS export;end"]) == "(unclear)"
+}
+
+test "a check between gaps can stand anywhere that its neighbors allow" {
+  expect after("...;PASS sort;...;done;...", ["PASS eval;PASS export;done;FAIL sort;done"])
+    == "...;FAIL sort;...;done;..."
+  expect after("...;PASS sort;...;done;...", ["PASS export;done;FAIL sort;done"]) == "(unclear)"
+  expect after("hello;...;PASS sort;...", ["FAIL sort;PASS eval;PASS export"])
+    == "...;FAIL sort;..."
+  expect after("sort: start;...;sort: PASS;...", ["sort: started;eval: PASS;merge: PASS"])
+    == "(unclear)"
+}
+
+test "each check between its own gaps needs its own replacement" {
+  expected = "...;PASS sort;...;PASS merge;..."
+  expect after(expected, ["PASS eval;FAIL sort;PASS export;FAIL merge"])
+    == "...;FAIL sort;...;FAIL merge;..."
+  expect outcome_of(expected, ["PASS eval;FAIL sort;PASS export"]) == :refused(:unclear(3))
+  expect after(expected, ["PASS eval;FAIL merge;FAIL sort;PASS export"]) == "(unclear)"
+  expect after(expected, ["PASS eval;FAIL merge sort;PASS export"]) == "(unclear)"
+}
+
+test "of the lines that fail together between gaps, one is placed and the rest go by position" {
+  expected = "...;PASS sort;PASS merge;..."
+  expect after(expected, ["PASS eval;FAIL sort;oops;PASS export"]) == "...;FAIL sort;oops;..."
+  expect after(expected, ["PASS eval;PASS export;oops;FAIL merge;x"]) == "...;oops;FAIL merge;..."
+  expect after(expected, ["PASS eval;PASS export;FAIL sort"]) == "...;FAIL sort;..."
+  expect after("...;sort ok;merge ok;...", ["a;b;merge ok!;c"]) == "...;b;merge ok!;..."
+  expect outcome_of("...;hello;PASS sort;...", ["PASS eval;PASS export"]) == :refused(:lost(1))
+}
+
+test "lines that fail together all get their replacements, or the test is left alone" {
+  expected = "...;PASS sort;PASS merge;..."
+  between = "PASS eval;".repeat(50)
+  expect after(expected, ["a;FAIL sort;{between}FAIL merge;b"])
+    == "...;FAIL sort;{between}FAIL merge;..."
+  expect outcome_of(expected, ["PASS eval;FAIL merge;FAIL sort;PASS export"])
+    == :refused(:unclear(1))
+}
+
+test "a line that's beside a match or a single gap needs no term of its own" {
+  expect after("...;tests;PASS sort;...", ["tests;PASS eval;PASS export"])
+    == "...;tests;PASS eval;PASS export;..."
+  expect after("...;PASS sort", ["PASS eval;PASS export"]) == "...;PASS export"
 }
 
 fn wildcard_count(lines: [Expected]) -> Int {
@@ -118,7 +171,7 @@ test "the rules hold for any expectation and runs" (
       expect decide(expected, runs.reversed()) is :updated(others) and lines_of(others) == updated
     }
     :refused(:disagree(_)) => expect runs.any(run => run != runs[0])
-    :refused(:lost(_) | :only_gaps) => expect passing == 0 and expected.has(:gap)
+    :refused(:lost(_) | :unclear(_) | :only_gaps) => expect passing == 0 and expected.has(:gap)
   }
 }
 

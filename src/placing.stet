@@ -1,0 +1,75 @@
+// Places the loose lines: those between two gaps, when no line between those gaps still matches.
+// Likeness alone can't do it, since every line of a listing is like the others.
+import ./align { Step }
+import ./expectation { Expected }
+import ./likeness
+import ./pattern
+import ./terms
+
+// Maps each loose line to the line of the output that replaces it, if exactly one qualifies.
+pub type Replacements = Map<Size, Size?>
+
+// The steps of an alignment, cut before and after the gaps.
+pub data Block { steps: [Step], is_loose: Bool }
+
+pub fn blocks_of(expected: [Expected], output: [List<u8>], steps: [Step]) -> List<Block> {
+  chunks = steps.chunks_by(step => step is :gap(_))
+  List.filled_by(chunks.size, n => Block {
+    steps: chunks[n],
+    is_loose: 0 < n < chunks.size - 1 and not chunks[n].any(step => {
+      step is :gap(_) or (step is :pair(i, j) and expected[i].matches_line(output[j]))
+    }),
+  })
+}
+
+// The positions of the block's lines in the expectation.
+pub fn Block.lines(self) -> List<Size> {
+  @steps.filter_map(step => if step is :pair(i, _) | :dropped(i) { i } else { none })
+}
+
+// A loose line can stand wherever it leaves room for the lines that `steps` has outside the loose
+// blocks. That may be more than its gaps take in `steps`, if those lines match in several places.
+pub fn find_replacements(expected: [Expected], output: [List<u8>], steps: [Step]) -> Replacements {
+  // `others` is the new expectation without its loose lines, and `slot` is where one goes in it.
+  var others = List<Expected>(), loose = List<(Size, Size)>()
+  for block in blocks_of(expected, output, steps) {
+    if block.is_loose {
+      loose.append(block.lines().map(i => (i, others.size)))
+    } else {
+      others.append(block.steps.filter_map(step => line_for(step, expected, output)))
+    }
+  }
+
+  var replacements = Replacements()
+  if loose.is_empty() { return replacements }
+
+  candidates = terms.singled_out(loose.map(((i, _)) => expected[i].pieces()), output)
+  for n, (i, slot) in loose {
+    qualifying = candidates[n].keys().filter(j => {
+      likeness.is_alike(expected[i].pieces(), output[j])
+        and expectation.matches(others[..slot], output[..j])
+        and expectation.matches(others[slot..], output[j + 1..])
+    })
+
+    replacements[i] = if qualifying is [only] { only } else { none }
+  }
+
+  replacements
+}
+
+fn line_for(step: Step, expected: [Expected], output: [List<u8>]) -> Expected? {
+  match step {
+    :gap(_) => Expected.gap
+    :dropped(_) => none
+    :pair(i, j) if expected[i].matches_line(output[j]) => expected[i]
+    :pair(_, j) | :inserted(j) => Expected.line(pattern.exactly(output[j]))
+  }
+}
+
+// One replacement is enough to give the block's other lines a position. But if the replacements
+// were printed in another order, one is left out, and a check would be swapped for another.
+pub fn Block.is_placed(self, replacements: Replacements) -> Bool {
+  needed = @lines().filter_map(i => replacements.get(i) else none)
+  paired = Set.of(@steps.filter_map(step => if step is :pair(_, j) { j } else { none }))
+  not needed.is_empty() and needed.all(j => paired.has(j))
+}

@@ -1,0 +1,38 @@
+// Tells the lines of a listing apart, by the terms that just one of them has. A term is a longest
+// run of letters, digits, underscores and bytes outside ASCII, ignoring ASCII case.
+import ./pattern { Piece }
+
+// Which lines of an output have a term.
+type Holders = nobody | only(Size) | several
+
+// For each pattern, finds the lines of the output that have one of its terms that no other has.
+pub fn singled_out(patterns: [[Piece]], output: [List<u8>]) -> List<Set<Size>> {
+  wanted = patterns.map(pieces => terms_of(pieces))
+  var holders = Map<List<u8>, Holders>()
+  for term in wanted.flatten() { holders[term] = :nobody }
+
+  for at, line in output {
+    lowered = line.lower_ascii()
+    for term in split_terms(lowered) {
+      edit holder = holders.get(term) else continue
+      holder = if holder == :nobody or holder == :only(at) { :only(at) } else { :several }
+    }
+  }
+
+  wanted.map(terms => {
+    Set.of(terms.filter_map(term => if holders[term] is :only(at) { at } else { none }))
+  })
+}
+
+fn terms_of(pieces: [Piece]) -> List<List<u8>> {
+  text = pieces.map(piece => if piece is :byte(byte) { byte.lower_ascii() } else { u8(' ') })
+  split_terms(text).map(term => copy term)
+}
+
+fn split_terms(text: [u8]) -> List<[u8]> {
+  text.split_where(byte => not is_in_term(byte)).filter(term => not term.is_empty())
+}
+
+fn is_in_term(byte: u8) -> Bool {
+  byte is 'a'..='z' | 'A'..='Z' | '0'..='9' | '_' | 0x80..=0xff
+}

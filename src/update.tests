@@ -135,6 +135,11 @@ test "lines that fail together all get their replacements, or the test is left a
     == :refused(:unclear(1))
 }
 
+test "a line that has moved doesn't take the replacement for a check between gaps" {
+  expect after("PASS *;a;b;...;PASS sort;...", ["a;b;PASS eval;PASS Sort;PASS export"])
+    == "a;b;...;PASS Sort;..."
+}
+
 test "a line that's beside a match or a single gap needs no term of its own" {
   expect after("...;tests;PASS sort;...", ["tests;PASS eval;PASS export"])
     == "...;tests;PASS eval;PASS export;..."

@@ -196,6 +196,13 @@ table ListingName | text: Str {
   export          | "export"
 }
 
+// What comes before a listing. A line with a wildcard that isn't printed there may move.
+table ListingHeading | expected: Str          | printed: Str {
+  absent             | ""                     | ""
+  plain              | "--;"                  | ""
+  displaced          | "PASS *;FAIL *;==;==;" | "==;==;"
+}
+
 data ListingLine { verdict: ListingVerdict, name: ListingName }
 type Listing = List<ListingLine> where it.size <= 5
 
@@ -223,16 +230,16 @@ fn has_own_term_of(check: Str, printed: [Text], at: Size) -> Bool {
 test "a check between gaps is never lost, or moved to a line that nothing singles out" (
   checks: [ListingLine?; 3],
   lines: List<ListingLine?>,
-  has_heading: Bool,
+  heading: ListingHeading,
   has_total: Bool,
 ) {
   wanted = checks.filter_map(check => check.map(line => line.text()))
-  heading = if has_heading { "--;" } else { "" }
   total = if has_total { ";--" } else { "" }
-  expected = expected_of("{heading}...{wanted.map(check => ";{check};...").join("")}{total}")
+  expected =
+    expected_of("{heading.expected}...{wanted.map(check => ";{check};...").join("")}{total}")
   printed: List<Text> =
     lines.first_items(6).map(line => if line is some(each) { each.text() } else { "--" })
-  :updated(entries) = decide(expected, [output_of(printed.join(";"))]) else return
+  :updated(entries) = decide(expected, [output_of(heading.printed + printed.join(";"))]) else return
 
   updated = lines_of(entries)
     .split_where(line => line is :gap)

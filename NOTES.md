@@ -38,7 +38,7 @@
 - "Nothing like it was printed" means nothing like the quoted line, anywhere in any run.
 - A `*` is dropped if its word doesn't vary and nothing around it shows where it belongs.
 - A line with a `*` and some text of its own follows its output to a new position. A comment above
-  it stays where it was.
+  it stays where it was. It never takes the replacement for a failing line between two `...`.
 - A test is left alone if updating it would leave only `...`.
 - New lines also escape control characters, invalid UTF-8 and a space or tab at the end.
 - New lines end as the file's first line does, with LF or CR LF. A last line that has no ending gets

@@ -13,8 +13,9 @@ const suits_variation = align.insertion_cost / 2
 const replaces_loose_line = align.unchanged >> 8
 
 // `lost` is the first expected line that's between two gaps, with nothing to show which line of
-// the output replaces it. Such lines are dropped in `steps`.
-pub data Pairing { steps: List<Step>, lost: Size? }
+// the output replaces it. Such lines are dropped in `steps`. `reserved` has the lines of the output
+// that replace loose lines.
+pub data Pairing { steps: List<Step>, lost: Size?, reserved: Set<Size> = Set() }
 
 pub fn pair_runs(expected: [Expected], runs: [Output]) -> List<Pairing> {
   varying = if expected.has(:gap) { varying_anywhere(runs) } else { varying_in_place(runs) }
@@ -143,20 +144,20 @@ fn drop_unplaced(blocks: [placing.Block], replacements: Replacements) -> Pairing
     }
   }
 
-  Pairing { steps, lost }
+  Pairing { steps, lost, reserved: Set.of(replacements.filter_map((_, j) => j)) }
 }
 
 // Finds the wildcard lines that still match, but out of order. Maps the position of each in the
 // output to its position in the expectation.
-pub fn moved_lines(expected: [Expected], output: [List<u8>], steps: [Step]) -> Map<Size, Size> {
+pub fn moved_lines(expected: [Expected], output: [List<u8>], paired: Pairing) -> Map<Size, Size> {
   var homeless = List<Size>(), unclaimed = List<Size>()
-  for step in steps {
+  for step in paired.steps {
     match step {
       :gap(_) => {}
       :dropped(i) => homeless.push(i)
       :inserted(j) => unclaimed.push(j)
       :pair(i, j) => if not expected[i].matches_line(output[j]) {
-        unclaimed.push(j)
+        if not paired.reserved.has(j) { unclaimed.push(j) }
         if not likeness.is_alike(expected[i].pieces(), output[j]) { homeless.push(i) }
       }
     }

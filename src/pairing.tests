@@ -8,7 +8,7 @@ fn paired(expected: Str, runs: [Str]) -> Pairing {
 test "a failing line goes with the line that it resembles" {
   expect paired("Total: 3", ["hello;Total is 3"]).steps == [:inserted(0), :pair(0, 1)]
   expect paired("...;Total: 3;...", ["a;Total is 3;b"])
-    == Pairing { steps: [:gap(0), :pair(1, 1), :gap(2)], lost: none }
+    == Pairing { steps: [:gap(0), :pair(1, 1), :gap(2)], lost: none, reserved: Set.of([Size(1)]) }
 }
 
 test "a wildcard goes with the line that varies" {

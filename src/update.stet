@@ -89,7 +89,7 @@ fn propose(
     return List.filled_by(expected.size, i => Entry { expected: expected[i], place: i })
   }
 
-  moved = pairing.moved_lines(expected, output, paired.steps)
+  moved = pairing.moved_lines(expected, output, paired)
   has_moved = Set.of(moved.values())
   paired.steps.filter_map(step => match step {
     :gap(i) => Entry { expected: :gap, place: i }

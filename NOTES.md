@@ -35,6 +35,8 @@
 - A failing line between two `...` could stand wherever it leaves room for the lines outside them
   that still match, or that are like their replacements. If lines that fail together there have the
   same replacement, the one that's more like it gets it.
+- If that replacement stands out in only some runs, the report says that the runs disagree, unless
+  they all printed it.
 - "Nothing like it was printed" means nothing like the quoted line, anywhere in any run.
 - A `*` is dropped if its word doesn't vary and nothing around it shows where it belongs.
 - A line with a `*` and some text of its own follows its output to a new position. A comment above

@@ -42,8 +42,13 @@ pub fn decide(expected: [Expected], runs: [Output]) -> Outcome {
   partners = partners_in_all_runs(expected.size, runs, pairings)
   proposals =
     List.filled_by(runs.size, run => propose(expected, runs[run], pairings[run], partners))
-  if disagreement(proposals) is some(found) { return :refused(:disagree(found)) }
-  if unplaced_line(expected, runs, pairings) is some(refusal) { return :refused(refusal) }
+  unplaced = unplaced_line(expected, runs, pairings)
+  if disagreement(proposals) is some(found)
+      and (unplaced is none or not one_suits_all(proposals, runs, pairings)) {
+    return :refused(:disagree(found))
+  }
+
+  if unplaced is some(refusal) { return :refused(refusal) }
 
   lines = lines_of(proposals[0])
   if expectation.matches_anything(lines) { return :refused(:only_gaps) }
@@ -63,6 +68,16 @@ fn unplaced_line(expected: [Expected], runs: [Output], pairings: [Pairing]) -> R
 
   has_alike = runs.any(run => run.any(line => likeness.is_alike(expected[at].pieces(), line)))
   if has_alike { :unclear(at) } else { :lost(at) }
+}
+
+// Every run may print a replacement that only stands out in some of them. That's no disagreement.
+fn one_suits_all(proposals: [List<Entry>], runs: [Output], pairings: [Pairing]) -> Bool {
+  for n, proposal in proposals {
+    lines = lines_of(proposal)
+    if pairings[n].lost is none and runs.all(run => expectation.matches(lines, run)) { return true }
+  }
+
+  false
 }
 
 // Returns the lines of output that go with each expected line.

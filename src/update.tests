@@ -108,6 +108,14 @@ test "a check between gaps can stand anywhere that its neighbors allow" {
     == "(unclear)"
 }
 
+test "a replacement between gaps has to stand out in every run" {
+  run = "PASS eval;FAIL sort;PASS export"
+  expect after("...;PASS sort;...", [run, "{run};retrying sort"]) == "(unclear)"
+  expect after("...;PASS sort;...", ["{run};retrying sort", run]) == "(unclear)"
+  expect after("...;PASS sort;...", [run, each("PASS eval;PASS export", "PASS sort", "FAIL sort!")])
+    == "(disagree)"
+}
+
 test "each check between its own gaps needs its own replacement" {
   expected = "...;PASS sort;...;PASS merge;..."
   expect after(expected, ["PASS eval;FAIL sort;PASS export;FAIL merge"])

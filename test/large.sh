@@ -39,3 +39,13 @@ for run in 1 2; do
     repeat 200000 '> more %d\n'; } > run$run
 done
 check
+
+# Many checks on a long listing, each between its own gaps, and then all together.
+listing() { repeat 50000 "> PASS a$1_%d\n"; repeat 100 '> FAIL sort_%d\n'; repeat 50000 '> PASS b%d\n'; }
+for run in 1 2; do { echo '$ run'; listing $run; } > run$run; done
+{ printf '$ run\n| ...\n'; repeat 100 '| PASS sort_%d\n| ...\n'; } > a.t
+sed s/PASS/FAIL/ a.t > expected
+check
+{ printf '$ run\n| ...\n'; repeat 100 '| PASS sort_%d\n'; echo '| ...'; } > a.t
+sed s/PASS/FAIL/ a.t > expected
+check

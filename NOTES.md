@@ -28,7 +28,7 @@
 - A recording that doesn't end with a newline is refused as cut short. Exit codes aren't recorded,
   nor is whether an output ended with a newline. A carriage return in output is part of it.
 - A `...` is always kept. New output that it can cover isn't written out, unless it replaces a
-  failing line.
+  failing line, or is on the way to a replacement or a match, as README.md says.
 - If a failing line is next to a `...` and the output in its place varies, the runs disagree. But if
   that output is unlike the failing line, and like other lines that a `...` covers, the line has
   gone and is deleted. README.md's rule for a line between two `...` comes first.

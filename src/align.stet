@@ -4,6 +4,11 @@
 // The numbers are positions in the old and the new sequence. What a gap takes isn't listed.
 pub type Step = pair(Size, Size) | dropped(Size) | inserted(Size) | gap(Size)
 
+// The old item that's paired or dropped.
+pub fn Step.old_item(self) -> Size? {
+  if self is :pair(i, _) | :dropped(i) { i } else { none }
+}
+
 // The score of a pair that needs no change. It outweighs all other scores together.
 pub const unchanged = 1 << 32
 

@@ -1,5 +1,6 @@
 // Decides which line of a run's output goes with each expected line.
 import ./align { Step }
+import ./edges
 import ./expectation { Expected, Output }
 import ./likeness { Sketch }
 import ./pattern { Piece }
@@ -75,7 +76,7 @@ fn align_lines(
   wanted = patterns.map(pieces => likeness.sketch(pieces))
   printed = output.map(line => likeness.sketch(pattern.exactly(line)))
   loose = List.filled_by(expected.size, i => replacements.get(i))
-  align.align(expected.map(item => item is :gap), output.size, (i, j) => {
+  steps = align.align(expected.map(item => item is :gap), output.size, (i, j) => {
     // If two loose lines have the same replacement, the closer one gets it.
     if loose[i] is some(replacement) {
       if replacement != j { return 1 }
@@ -88,6 +89,8 @@ fn align_lines(
     // Even an unrelated line scores, so a failing line is replaced and not swallowed by a gap.
     1 + likeness.likeness(wanted[i], printed[j]) + bonus
   })
+
+  edges.trim(expected, output, steps)
 }
 
 // Whether there's more to go by than the line's position.

@@ -16,16 +16,18 @@ pub fn blocks_of(expected: [Expected], output: [List<u8>], steps: [Step]) -> Lis
   chunks = steps.chunks_by(step => step is :gap(_))
   List.filled_by(chunks.size, n => Block {
     steps: chunks[n],
-    is_loose: 0 < n < chunks.size - 1 and not chunks[n].any(step => {
-      step is :gap(_) or (step is :pair(i, j) and expected[i].matches_line(output[j]))
-    }),
+    is_loose: 0 < n < chunks.size - 1
+      and not chunks[n].any(step => is_settled(step, expected, output)),
   })
 }
 
-// The positions of the block's lines in the expectation.
-pub fn Block.lines(self) -> List<Size> {
-  @steps.filter_map(step => if step is :pair(i, _) | :dropped(i) { i } else { none })
+// Whether the step is a gap, or a line that still matches.
+pub fn is_settled(step: Step, expected: [Expected], output: [List<u8>]) -> Bool {
+  step is :gap(_) or (step is :pair(i, j) and expected[i].matches_line(output[j]))
 }
+
+// The positions of the block's lines in the expectation.
+pub fn Block.lines(self) -> List<Size> { @steps.filter_map(step => step.old_item()) }
 
 // A loose line can stand wherever it leaves room for the lines that `steps` has outside the loose
 // blocks. That may be more than its gaps take in `steps`, if those lines match in several places.
@@ -43,11 +45,10 @@ pub fn find_replacements(expected: [Expected], output: [List<u8>], steps: [Step]
   var replacements = Replacements()
   if loose.is_empty() { return replacements }
 
-  candidates = terms.singled_out(loose.map(((i, _)) => expected[i].pieces()), output)
+  candidates = qualifying_lines(expected, loose.map(((i, _)) => i), output)
   for n, (i, slot) in loose {
-    qualifying = candidates[n].keys().filter(j => {
-      likeness.is_alike(expected[i].pieces(), output[j])
-        and expectation.matches(others[..slot], output[..j])
+    qualifying = candidates[n].filter(j => {
+      expectation.matches(others[..slot], output[..j])
         and expectation.matches(others[slot..], output[j + 1..])
     })
 
@@ -55,6 +56,19 @@ pub fn find_replacements(expected: [Expected], output: [List<u8>], steps: [Step]
   }
 
   replacements
+}
+
+// For each failing line, the lines of the output that are like it, and that its terms single out.
+pub fn qualifying_lines(
+  expected: [Expected],
+  failing: [Size],
+  output: [List<u8>],
+) -> List<List<Size>> {
+  patterns = failing.map(i => expected[i].pieces())
+  singled_out = terms.singled_out(patterns, output)
+  List.filled_by(failing.size, n => {
+    singled_out[n].keys().filter(j => likeness.is_alike(patterns[n], output[j]))
+  })
 }
 
 fn line_for(step: Step, expected: [Expected], output: [List<u8>]) -> Expected? {

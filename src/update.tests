@@ -286,3 +286,68 @@ test "a failing check between gaps is replaced just when one line in its reach q
     expect outcome_of(expected, [printed.join(";")]) is :refused(_)
   }
 }
+
+test "a failing line beside a gap doesn't reach past the line that stands out to replace it" {
+  runs = ["tests;FAIL sort;PASS eval;PASS export", "tests;FAIL sort;PASS export;PASS eval"]
+  expect after("tests;PASS sort;...", runs[..each(1, 2)]) == "tests;FAIL sort;..."
+  expect after("...;tests;PASS sort;...", runs) == "...;tests;FAIL sort;..."
+  expect after("...;PASS sort", ["PASS export;PASS eval;FAIL sort"]) == "...;FAIL sort"
+}
+
+// These are the limits that README.md gives.
+test "beside a gap, the output is written out as far as the line that an expected line takes" {
+  expect after("tests;PASS sort;...", ["tests;PASS eval;FAIL sort;PASS sorter;x"])
+    == "tests;PASS eval;FAIL sort;..."
+  expect after("tests;PASS sort;...", ["tests;PASS eval;PASS sort;x"])
+    == "tests;PASS eval;PASS sort;..."
+  expect after("tests;PASS sort;...", ["tests;FAIL sort;PASS export;x"])
+    == "tests;FAIL sort;PASS export;..."
+  expect after("tests;PASS sort;...", ["tests;PASS export;PASS eval;FAIL sort"])
+    == "tests;PASS export;..."
+}
+
+// What a gap covers. Most of these are more like a check than the check's own replacement is.
+table CoveredLine | text: Str {
+  eval            | "PASS eval"
+  export          | "PASS export"
+  sorted          | "PASS sorted"
+  merged          | "PASS merged"
+  failure         | "FAIL sorter"
+  rule            | "--"
+}
+
+// Each run has its own lines in the gap. At least two pass, so that PASS singles none of them out.
+test "a listing that a gap covers isn't written out when the checks beside it fail" (
+  covered: [List<CoveredLine>; 2],
+  has_heading: Bool,
+  has_two_checks: Bool,
+  is_gap_first: Bool,
+) {
+  heading = if has_heading { "tests;" } else { "" }
+  checks = heading + (if has_two_checks { "PASS sort;PASS merge" } else { "PASS sort" })
+  failures = checks.replace("PASS", "FAIL")
+  var expected = expected_of("{checks};..."), wanted = expected_of("{failures};...")
+  var runs = covered.map(lines => {
+    output_of("{failures}{lines.map(line => ";{line.text}").join("")};PASS import;PASS upload")
+  })
+
+  if is_gap_first {
+    expected.reverse()
+    wanted.reverse()
+    for edit run in runs { run.reverse() }
+  }
+
+  expect decide(expected, runs) is :updated(entries) and lines_of(entries) == wanted
+}
+
+test "no line is added where a gap could cover it" (
+  lines: List<SampleExpected>,
+  printed: List<SamplePrinted>,
+) {
+  outcome = decide(samples.expected_from(lines), [samples.output_from(printed)])
+  :updated(entries) = outcome else return
+  for at in 1..entries.size {
+    if entries[at - 1].expected is :gap { expect entries[at].place is not none }
+    if entries[at].expected is :gap { expect entries[at - 1].place is not none }
+  }
+}

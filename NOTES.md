@@ -39,6 +39,9 @@
   they all printed it.
 - "Nothing like it was printed" means nothing like the quoted line, anywhere in any run.
 - A `*` is dropped if its word doesn't vary and nothing around it shows where it belongs.
+- A `*` isn't carried to a word that varies, if some run prints there a fixed word that the line has
+  otherwise lost, as with `sort in * ms PASS` against `sort PASS` and `sort FAIL`. Those runs
+  disagree. A `*` can still stay in its own place, or on a number or a path beside its old neighbor.
 - A line with a `*` and some text of its own follows its output to a new position. A comment above
   it stays where it was. It never takes the replacement for a failing line between two `...`.
 - A test is left alone if updating it would leave only `...`.

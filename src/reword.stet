@@ -9,19 +9,21 @@ import ./pattern { Pattern, Piece }
 const varying_bonus = 6
 const value_bonus = 3
 
-data Word { text: [u8], varies: Bool }
+// `in_runs` is what the runs have in its place.
+data Word { text: [u8], varies: Bool, in_runs: List<[u8]> }
 
 // Numbers and paths are what wildcards usually stand for.
 fn Word.looks_like_value(self) -> Bool { @text.any(byte => byte.is_digit() or byte == '/') }
 
-// `counterparts` has the lines that take the same place in the other runs.
+// `counterparts` has the lines that take the same place in all the runs.
 pub fn reword(failing: [Piece], line: [u8], counterparts: [[u8]]) -> Pattern {
   if not failing.has(:any_word) { return pattern.exactly(line) }
 
   others = counterparts.map(other => words_of(other))
   var words = List<Word>()
   for at, text in words_of(line) {
-    words.push(Word { text, varies: others.any(other => other.get(at) != text) })
+    varies = others.any(other => other.get(at) != text)
+    words.push(Word { text, varies, in_runs: others.filter_map(other => other.get(at)) })
   }
 
   old_words = failing.split_where(piece => piece.is_blank()).filter(word => not word.is_empty())
@@ -44,11 +46,17 @@ fn place_wildcards(old_words: [[Piece]], words: [Word], is_alike: Bool) -> List<
   pairs = pair_words(old_words, words)
   kept = pairs.filter(((i, j)) => is_kept(old_words[i], words[j]))
   is_related = is_alike or not kept.is_empty()
+  was_fixed = fixed_words_that_vary(old_words, words)
 
   var is_wild = List.filled(words.size, false), doubtful = List<Size>()
   for (i, j) in pairs.filter(((i, _)) => is_wildcard(old_words[i])) {
     has_old_neighbor = kept.any(((k, l)) => (k - i).abs() == 1 and l - j == k - i)
-    is_wild[j] = words[j].varies or has_old_neighbor or (is_related and words[j].looks_like_value())
+    is_wild[j] = if was_fixed[j] {
+      has_old_neighbor and words[j].looks_like_value()
+    } else {
+      words[j].varies or has_old_neighbor or (is_related and words[j].looks_like_value())
+    }
+
     if not is_wild[j] { doubtful.push(j) }
   }
 
@@ -56,7 +64,7 @@ fn place_wildcards(old_words: [[Piece]], words: [Word], is_alike: Bool) -> List<
   var spare = old_words.count(word => is_wildcard(word)) - is_wild.count(wild => wild)
   if is_reworded(old_words, words) {
     for j, word in words {
-      if spare > 0 and word.varies and not is_wild[j] {
+      if spare > 0 and word.varies and not was_fixed[j] and not is_wild[j] {
         is_wild[j] = true
         spare -= 1
       }
@@ -69,6 +77,17 @@ fn place_wildcards(old_words: [[Piece]], words: [Word], is_alike: Bool) -> List<
   }
 
   is_wild
+}
+
+// Returns whether each word varies, and is in some run a fixed word that the line has otherwise
+// lost. A wildcard there would give up a check, such as a PASS that's sometimes a FAIL.
+fn fixed_words_that_vary(old_words: [[Piece]], words: [Word]) -> List<Bool> {
+  var lost = Set.of(old_words.map(word => copy word))
+  for word in words {
+    if not word.varies { _ = lost.swap_remove(pattern.exactly(word.text)) }
+  }
+
+  words.map(word => word.varies and word.in_runs.any(text => lost.has(pattern.exactly(text))))
 }
 
 fn pair_words(old_words: [[Piece]], words: [Word]) -> List<(Size, Size)> {

@@ -34,6 +34,19 @@ test "a wildcard isn't moved or added to cover a fixed word that varies" {
   expect reworded("took *", ["spent 1 of 2", "spent 3 of 4"]) == "spent * of 2"
 }
 
+test "a wildcard whose word has gone doesn't cover a fixed word that some run still prints" {
+  failing = each("sort in * ms PASS", "sort * PASS", "sort PASS *")
+  expect reworded(failing, ["sort PASS", "sort FAIL"]) == "sort PASS"
+  expect reworded(failing, ["sort FAIL", "sort PASS"]) == "sort FAIL"
+  expect reworded("0 errors in * ms", ["0 errors", "2 errors"]) == "0 errors"
+}
+
+test "a wildcard keeps a value that only happens to equal a fixed word" {
+  expect reworded("0 bad, * slow", ["none bad and 0 slow", "none bad and 1 slow"])
+    == "none bad and * slow"
+  expect reworded("0 bad, * slow", ["slow: 0 bad: 0", "slow: 1 bad: 0"]) == "slow: * bad: 0"
+}
+
 table SampleWord | expected: Str | printed: Str {
   plain          | "a"           | "a"
   wild           | "*"           | "1"

@@ -1,0 +1,91 @@
+// Draws a story of what became of each part of a test. The story says what the updated file has to
+// be, so these tests need none of the code's own matching or aligning.
+import ./accept { Accepted }
+import ./recording
+
+// Some lines as they're written, as most runs print them, and as the odd run prints them. A
+// semicolon ends a line, and @ is a name that no other part has.
+data Part { before: Str, usual: Str, odd: Str }
+
+// In these the runs only differ inside the wildcards. The tool would never write `\x73` for an s,
+// so that shows whether a line kept its bytes.
+table Change    | before: Str       | usual: Str       | odd: Str          | after: Str {
+  same          | `@ \x73et;`       | "@ set;"         | "@ set;"          | `@ \x73et;`
+  same_word     | `@ * m\x73;`      | "@ 1 ms;"        | "@ 2 ms;"         | `@ * m\x73;`
+  same_gap      | "@ on;...;@ off;" | "@ on;@ off;"    | "@ on;x;y;@ off;" | "@ on;...;@ off;"
+  reworded      | "@ ok;"           | "@ fine;"        | "@ fine;"         | "@ fine;"
+  reworded_word | "@ took *;"       | "@ ran in 1;"    | "@ ran in 2;"     | "@ ran in *;"
+  by_gap        | "@;...;@ ok;@.;"  | "@;x;@ fine;@.;" | "@;@ fine;@.;"    | "@;...;@ fine;@.;"
+  starred       | "@ id *;"         | "@ id 1 *;...;"  | "@ id 2 *;...;"   | `@ id * \*;\...;`
+  added         | ""                | "@ new;"         | "@ new;"          | "@ new;"
+  removed       | "@ old;"          | ""               | ""                | ""
+}
+
+// In these every run fails, and the odd one differs outside the wildcards.
+table Variation | before: Str             | usual: Str          | odd: Str {
+  word          | "@ has 1;"              | "@ has 2;"          | "@ has 3;"
+  blank         | "@ ok;"                 | "@ fine;"           | "@  fine;"
+  order         | "@ ok;"                 | "@ a;@ b;"          | "@ b;@ a;"
+  new_line      | ""                      | "@ 1;"              | "@ 2;"
+  extra_line    | "@ ok;"                 | "@ fine;"           | "@ fine;oops;"
+  missing_line  | "@ ok;"                 | "@ fine;"           | ""
+  by_star       | "@ 1 of *;"             | "@ 2 of 7;"         | "@ 3 of 7;"
+  by_used_star  | "@ 1 of *;"             | "@ 2 of 7;"         | "@ 3 of 8;"
+  second_value  | "@ took *;"             | "@ ran 1 of 2;"     | "@ ran 3 of 4;"
+  two_words     | "@ took *;"             | "@ ran 1;"          | "@ ran 1 2;"
+  verdict       | "PASS @ in * ms;"       | "PASS @;"           | "FAIL @;"
+  last_verdict  | "@ in * ms PASS;"       | "@ PASS;"           | "@ FAIL;"
+  after_gap     | "@;...;@=1;@.;"         | "@;x;@=2;@.;"       | "@;x;@=3;@.;"
+  before_gap    | "@;@=1;...;@.;"         | "@;@=2;x;@.;"       | "@;@=3;x;@.;"
+  between_gaps  | "@;...;count=1;...;@.;" | "@;x;count=2;y;@.;" | "@;x;count=3;y;@.;"
+}
+
+const names: [Str] = ["walnut", "pigeon", "basket", "frothy", "judges", "climax", "quiver"]
+
+// This leaves a name for a variation.
+type Changes = List<Change> where it.size <= 6
+type RunNumber = Int where 0 <= it <= 2
+
+fn Change.part(self) -> Part { Part { before: @before, usual: @usual, odd: @odd } }
+
+fn file_of(marker: Str, parts: [Str]) -> Text {
+  var file = "$ run\n"
+  for at, part in parts {
+    named = part.replace("@", names[at]).replace(";", "\n")
+    for line in named.lines() { file.add("{marker} {line}\n") }
+  }
+
+  file
+}
+
+fn tell(story: [Part], odd_run: RunNumber) -> Accepted {
+  var runs = List.filled(3, recording.parse(file_of(">", story.map(part => part.usual))))
+  runs[odd_run] = recording.parse(file_of(">", story.map(part => part.odd)))
+  accept.accept(file_of("|", story.map(part => part.before)), runs)
+}
+
+test "runs that only differ inside the wildcards are accepted, and just what failed is rewritten" (
+  changes: Changes,
+  odd_run: RunNumber,
+) {
+  accepted = tell(changes.map(change => change.part()), odd_run)
+  expect accepted.contents.utf8_lossy() == file_of("|", changes.map(change => change.after))
+}
+
+test "runs that all fail, and differ outside the wildcards, are refused" (
+  changes: Changes,
+  variation: Variation,
+  at: Size,
+  odd_run: RunNumber,
+) {
+  var story = changes.map(change => change.part())
+  story.insert(at % (story.size + 1), Part {
+    before: variation.before,
+    usual: variation.usual,
+    odd: variation.odd,
+  })
+
+  accepted = tell(story, odd_run)
+  expect accepted.contents.utf8_lossy() == file_of("|", story.map(part => part.before))
+  expect accepted.verdicts[0].1 is :decided(:refused(:disagree(_)))
+}

@@ -74,3 +74,52 @@ test "only the expectations of updated tests change, and then they pass" (
     }
   }
 }
+
+// This is enough for the samples, and shares nothing with the code.
+fn plainly_matches(expected: SampleExpected, printed: SamplePrinted) -> Bool {
+  match expected {
+    :gap => false
+    :word => printed is :ok | :star | :dots
+    :took_any => printed is :took_1 | :took_2
+    :star => printed is :star
+    :ok | :took_1 | :empty => expected.text == printed.text
+  }
+}
+
+fn most_matches_in_order(lines: [SampleExpected], printed: [SamplePrinted]) -> Int {
+  var most = List.filled(lines.size + 1, List.filled(printed.size + 1, 0))
+  for i, line in lines {
+    for j, output in printed {
+      with_pair = most[i][j] + (if plainly_matches(line, output) { 1 } else { 0 })
+      most[i + 1][j + 1] = max(with_pair, max(most[i][j + 1], most[i + 1][j]))
+    }
+  }
+
+  most[lines.size][printed.size]
+}
+
+// The old lines have a spelling and an ending that the tool wouldn't write in this file.
+test "every gap, and as many lines as can still match, are kept with their bytes" (
+  lines: List<SampleExpected>,
+  printed: List<SamplePrinted>,
+) {
+  old_lines: List<Text> = lines.map(line => "| {line.text.replace("o", `\x6F`)}\r")
+  source = "$ run\n{old_lines.map(line => "{line}\n").join("")}"
+  accepted = accept_runs(source, [recorded(printed), recorded(printed)])
+  if accepted.verdicts[0].1 is :decided(:refused(_)) {
+    expect lines.has(:gap) and accepted.contents == source.bytes
+    return
+  }
+
+  contents = accepted.contents.utf8_lossy()
+  kept = contents.split('\n').filter(line => line.ends_with("\r"))
+  expect kept.count(line => line == "| ...\r") == lines.count(line => line is :gap)
+  expect kept.count(line => line != "| ...\r") == most_matches_in_order(lines, printed)
+
+  var found = 0
+  for line in old_lines {
+    if found < kept.size and kept[found] == line { found += 1 }
+  }
+
+  expect found == kept.size
+}

@@ -35,28 +35,44 @@ pub fn accept(contents: [u8], recordings: [Recording]) -> Accepted {
 }
 
 // Hand-written files are at stake, so the new contents are read again before anyone can save them.
-// They must have the expectations that were decided on, and all the old commands and comments.
-fn reads_back(before: [u8], accepted: Accepted) -> Bool {
+// An updated test must have the expectation that was decided on, and all else must keep its bytes.
+pub fn reads_back(before: [u8], accepted: Accepted) -> Bool {
   tests = test_file.parse(accepted.contents) catch _ { return false }
-  decided = accepted.verdicts.map(((old_test, verdict)) => match verdict {
-    :decided(:updated(entries)) => update.lines_of(entries)
-    else => old_test.expected
-  })
+  if tests.size != accepted.verdicts.size { return false }
 
-  tests.map(each => each.expected) == decided and keeps_other_lines(before, accepted.contents)
+  // These are the only lines that may differ.
+  var removed = Set<Size>(), written = Set<Size>()
+  for n, (old_test, verdict) in accepted.verdicts {
+    :decided(:updated(entries)) = verdict else continue
+    if tests[n].expected != update.lines_of(entries) { return false }
+
+    removed.extend(old_test.expected_at)
+    for at, entry in entries {
+      if entry.place is some(place) and old_test.expected[place] == entry.expected {
+        _ = removed.swap_remove(old_test.expected_at[place])
+      } else {
+        written.add(tests[n].expected_at[at])
+      }
+    }
+  }
+
+  old_text = without_lines(before, removed)
+  gained = without_lines(accepted.contents, written).strip_prefix(old_text) else return false
+  if gained.is_empty() { return true }
+
+  // A last line that had no ending gains one if a line is written after it.
+  not old_text.ends_with("\n")
+    and (gained == "\n" or gained == "\r\n")
+    and written.has(syntax.lines_with_endings(accepted.contents).size - 1)
 }
 
-// A last line that had no ending may have gained one.
-fn keeps_other_lines(before: [u8], after: [u8]) -> Bool {
-  old_text = without_expected_lines(before)
-  gained = without_expected_lines(after).strip_prefix(old_text) else return false
-  gained.is_empty() or (not old_text.ends_with("\n") and (gained == "\n" or gained == "\r\n"))
-}
+fn without_lines(contents: [u8], left_out: Set<Size>) -> List<u8> {
+  var text = List<u8>()
+  for at, line in syntax.lines_with_endings(contents) {
+    if not left_out.has(at) { text.extend(line) }
+  }
 
-fn without_expected_lines(contents: [u8]) -> List<u8> {
-  syntax.lines_with_endings(contents)
-    .filter(line => not line.starts_with("|"))
-    .flat_map(line => line)
+  text
 }
 
 // A run that lacks the test may have crashed before it, so the other runs can't speak for it.

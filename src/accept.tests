@@ -26,6 +26,27 @@ test "the last check rejects contents that differ from what was decided" {
   })
 }
 
+test "the last check rejects a change to the bytes of any line that wasn't replaced" {
+  before = "$ passes\n| a\n$ varies\n| b\n$ fails\n| c\n| old\n$ unrecorded\n|\n| d"
+  run = "$ passes\n> a\n$ fails\n> c\n> new\n$ varies\n"
+  accepted = accept_runs(before, ["{run}> 1\n", "{run}> 2\n"])
+  expect accepted.contents == before.replace("old", "new").bytes
+
+  // Each of these reads back as the same expectation.
+  (from, to) = each(
+    ("| a", `| \x61`),
+    ("| b", `| \x62`),
+    ("| c", `| \x63`),
+    ("| d", `| \x64`),
+    ("| a\n", "| a\r\n"),
+    ("|\n", "| \n"),
+    ("| d", "| d\n"),
+  )
+  contents = accepted.contents.replace(from, to)
+  expect test_file.parse(contents) == test_file.parse(accepted.contents)
+  expect not reads_back(before, Accepted { ..accepted, contents })
+}
+
 data SampleTest {
   lines: List<SampleExpected?>,  // None is a comment.
   printed: List<SamplePrinted>,

@@ -11,6 +11,8 @@ import ./test_file { Test }
 // Files only change by being replaced whole, and never in a dry run.
 claim never uses files except [files.read, io.update]
 
+claim never uses io.update except [save_accepted]
+
 claim before io.update(_, _, _, _) {
   any cli.read<Options>(_, _, _, _, _) returned options { not options.dry_run }
 }
@@ -73,6 +75,12 @@ fn read_recording(path: Path) -> Recording {
 fn save_accepted(path: Path, recordings: [Recording]) -> List<(Test, Verdict)> {
   var verdicts = List<(Test, Verdict)>()
   io.update(path, contents => {
+    // What's saved has passed the last check, against what the file held.
+    claim if succeeds {
+      contents is some(before)
+        and accept.reads_back(before, accept.Accepted { contents: result, verdicts })
+    }
+
     accepted = accept.accept(contents else fail io.error(path, :missing), recordings)
     verdicts = accepted.verdicts
     accepted.contents

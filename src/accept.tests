@@ -144,3 +144,29 @@ test "every gap, and as many lines as can still match, are kept with their bytes
 
   expect found == kept.size
 }
+
+// Random bytes would seldom spell what needs care.
+const awkward: [Str] = ["*", "...", `\`, `\x41`, " ", "\t", "\r", "| ", "$ ", "#"]
+type Fragment = byte(u8) | awkward(Size)
+
+fn line_of(fragments: [Fragment]) -> List<u8> {
+  fragments.flat_map(fragment => match fragment {
+    :byte(byte) => List.filled(if byte == '\n' { 0 } else { 1 }, byte)
+    :awkward(at) => copy awkward[at % awkward.size].bytes
+  })
+}
+
+fn printing(line: [u8]) -> Recording { recording.parse(concat(["$ run\n> ", line, "\n"])) }
+
+test "once any line is accepted, the file passes on that line and no other" (
+  printed: List<Fragment>,
+  other: List<Fragment>,
+  ending: test_file.Ending,
+) {
+  line = line_of(printed)
+  contents = accept("$ run{ending.text}", [printing(line)]).contents
+  for later in [line, line_of(other), line.replace("*", "x"), copy line.trim_end()] {
+    verdict = accept(contents, [printing(later)]).verdicts[0].1
+    expect (verdict == :decided(:passes)) == (later == line)
+  }
+}

@@ -23,16 +23,6 @@ pub fn Expected.spell(self) -> List<u8> {
   }
 }
 
-// Whatever a line of output holds, the expected line that's written for it reads back as one that
-// matches that output and no other.
-pub fn escaping_is_exact(printed: [u8], other: [u8]) -> Bool {
-  claim succeeds and result
-
-  written = Expected.line(pattern.exactly(printed)).spell()
-  proof pattern.exactly_matches_one_line(printed, other)
-  parse(written).matches_line(other) == (other == printed)
-}
-
 // What it means for the expected lines from `next` on to match the output from `at` on.
 pub spec fn fits(expected: [Expected], next: Int, output: [List<u8>], at: Int) -> Bool {
   decreases expected.size - next + output.size - at

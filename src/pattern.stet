@@ -14,14 +14,26 @@ pub fn is_blank(byte: u8) -> Bool { byte == ' ' or byte == '\t' }
 
 pub fn Piece.is_blank(self) -> Bool { self is :byte(byte) and is_blank(byte) }
 
+// No wildcard has anything but a blank beside it.
+pub spec fn stars_are_words(pattern: [Piece]) -> Bool {
+  every at in 1..pattern.size { may_adjoin(pattern[at - 1], pattern[at]) }
+}
+
+fn may_adjoin(first: Piece, second: Piece) -> Bool {
+  first.is_blank() or second.is_blank() or (first is :byte(_) and second is :byte(_))
+}
+
 // Reads a pattern as it's written in a test file.
 pub fn parse(text: [u8]) -> Pattern {
-  claim if succeeds { is_readable(text) and result == pieces_in(text) }
-  claim if is_readable(text) and not pieces_in(text).has(:any_word) { succeeds }
+  claim if succeeds {
+    is_readable(text) and result == pieces_in(text) and stars_are_words(result)
+  }
+
+  claim if is_readable(text) and stars_are_words(pieces_in(text)) { succeeds }
 
   pattern = decode(text) else fail Mistake.bad_escape
-  for word in pattern.split_where(piece => piece.is_blank()) {
-    if word.size > 1 and word.has(:any_word) { fail Mistake.star_in_word }
+  for at in 1..pattern.size {
+    if not may_adjoin(pattern[at - 1], pattern[at]) { fail Mistake.star_in_word }
   }
 
   pattern

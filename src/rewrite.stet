@@ -1,7 +1,7 @@
 // Writes new expectations into a test file, and copies every other line as it is.
 import ./expectation { Expected }
 import ./syntax
-import ./test_file { Test }
+import ./test_file { Ending, Test }
 import ./update { Entry }
 
 // Both are keyed by a line's position in the file.
@@ -25,17 +25,18 @@ pub fn Edits.replace_expectation(edit self, test_case: Test, entries: [Entry]) {
 
 pub fn Edits.apply(self, contents: [u8]) -> List<u8> {
   lines = syntax.lines_with_endings(contents)
-  ending = if lines.first() is some(first) and first.ends_with("\r\n") { "\r\n" } else { "\n" }
+  is_windows = lines.first() is some(first) and first.ends_with("\r\n")
+  ending = if is_windows { Ending.cr_lf } else { Ending.lf }
   var edited = List<u8>()
   for at, line in lines {
     if not @removed.has(at) { edited.extend(line) }
     for expected in @added_after.get(at) else [] {
       // Only the file's last line can lack an ending.
       if not edited.ends_with("\n") {
-        edited.extend(if edited.ends_with("\r") { "\n" } else { ending })
+        edited.extend(if edited.ends_with("\r") { "\n" } else { ending.text })
       }
 
-      edited.extend(concat([test_file.expected_line(expected), ending]))
+      edited.extend(test_file.written_line(expected, ending))
     }
   }
 

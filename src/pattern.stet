@@ -126,9 +126,24 @@ fn first_piece(text: [u8]) -> (Piece, Size)? {
 // Where the word that begins at `at` ends.
 spec fn word_end(line: [u8], at: Int) -> Int {
   claim at <= result and (result <= line.size or result == at)
+  claim if 0 <= result < line.size { line[result] is ' ' | '\t' }
   decreases line.size - at
 
   if 0 <= at < line.size and line[at] is not ' ' | '\t' { word_end(line, at + 1) } else { at }
+}
+
+fn skip_word(line: [u8], start: Size) -> Size {
+  require start <= line.size
+  claim result == word_end(line, start)
+
+  var at = start
+  while at < line.size and not is_blank(line[at]) {
+    invariant start <= at <= line.size and word_end(line, at) == word_end(line, start)
+
+    at += 1
+  }
+
+  at
 }
 
 // What it means for the pieces from `next` on to match the line from `at` on.
@@ -158,12 +173,7 @@ pub fn matches(pattern: [Piece], line: [u8]) -> Bool {
       }
       :any_word => {
         if is_blank(line[at]) { return false }
-        spec start = at
-        while at < line.size and not is_blank(line[at]) {
-          invariant start <= at <= line.size and word_end(line, at) == word_end(line, start)
-
-          at += 1
-        }
+        at = skip_word(line, at)
       }
     }
   }
@@ -172,7 +182,13 @@ pub fn matches(pattern: [Piece], line: [u8]) -> Bool {
 }
 
 // Returns the pattern that matches this line and no other.
-pub fn exactly(line: [u8]) -> Pattern { line.map(byte => Piece.byte(byte)) }
+pub fn exactly(line: [u8]) -> Pattern {
+  claim fits(result, 0, line, 0) and stars_are_words(result) and not result.has(:any_word)
+
+  pieces = line.map(byte => Piece.byte(byte))
+  proof plain_pieces_fit(pieces, line, line, 0)
+  pieces
+}
 
 pub proof fn exactly_matches_one_line(line: [u8], other: [u8]) {
   claim matches(exactly(line), other) == (other == line)
@@ -188,6 +204,59 @@ proof fn plain_pieces_fit(pattern: [Piece], line: [u8], other: [u8], at: Int) {
   decreases line.size - at
 
   if at < line.size { plain_pieces_fit(pattern, line, other, at + 1) }
+}
+
+// Returns the pattern for a line, with a wildcard for each word that `is_wild` marks.
+pub fn with_wildcards(line: [u8], is_wild: [Bool]) -> Pattern {
+  claim fits(result, 0, line, 0) and stars_are_words(result)
+  claim result.count_of(:any_word) <= is_wild.count_of(true)
+
+  var pieces = Pattern(), words = 0, at = 0
+  while at < line.size {
+    invariant 0 <= at <= line.size and matched_size(pieces, line) == at
+    invariant stars_are_words(pieces)
+    invariant match pieces.last() {
+      none => at == 0
+      some(:byte(byte)) => at > 0 and line[at - 1] == byte
+      some(:any_word) => at == line.size or is_blank(line[at])
+    }
+
+    invariant 0 <= words <= is_wild.size
+      and pieces.count_of(:any_word) == is_wild[..words].count_of(true)
+
+    starts_word = not is_blank(line[at]) and (at == 0 or is_blank(line[at - 1]))
+    if starts_word and is_wild[words] {
+      pieces.push(:any_word)
+      at = skip_word(line, at)
+    } else {
+      pieces.push(:byte(line[at]))
+      at += 1
+    }
+
+    if starts_word { words += 1 }
+  }
+
+  proof rest_decides(pieces, pieces.size, line)
+  pieces
+}
+
+// How much of the line's start the pieces match, or -1 if they don't.
+spec fn matched_size(pieces: [Piece], line: [u8]) -> Int {
+  last = pieces.last() else return 0
+  at = matched_size(pieces[..pieces.size - 1], line)
+  if at < 0 { return -1 }
+  match last {
+    :byte(byte) => if line.get(at) == byte { at + 1 } else { -1 }
+    :any_word => if word_end(line, at) > at { word_end(line, at) } else { -1 }
+  }
+}
+
+proof fn rest_decides(pattern: [Piece], next: Int, line: [u8]) {
+  require 0 <= next <= pattern.size, matched_size(pattern[..next], line) >= 0
+  claim fits(pattern, 0, line, 0) == fits(pattern, next, line, matched_size(pattern[..next], line))
+  decreases next
+
+  if next > 0 { rest_decides(pattern, next - 1, line) }
 }
 
 // Spells a pattern for a test file. Besides what would be read as a wildcard, it escapes what an

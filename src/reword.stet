@@ -17,6 +17,9 @@ fn Word.looks_like_value(self) -> Bool { @text.any(byte => byte.is_digit() or by
 
 // `counterparts` has the lines that take the same place in all the runs.
 pub fn reword(failing: [Piece], line: [u8], counterparts: [[u8]]) -> Pattern {
+  claim pattern.fits(result, 0, line, 0) and pattern.stars_are_words(result)
+  claim if not failing.has(:any_word) { not result.has(:any_word) }
+
   if not failing.has(:any_word) { return pattern.exactly(line) }
 
   others = counterparts.map(other => words_of(other))
@@ -27,7 +30,8 @@ pub fn reword(failing: [Piece], line: [u8], counterparts: [[u8]]) -> Pattern {
   }
 
   old_words = failing.split_where(piece => piece.is_blank()).filter(word => not word.is_empty())
-  with_wildcards(line, place_wildcards(old_words, words, likeness.is_alike(failing, line)))
+  is_wild = place_wildcards(old_words, words, likeness.is_alike(failing, line))
+  pattern.with_wildcards(line, is_wild)
 }
 
 fn words_of(line: [u8]) -> List<[u8]> {
@@ -116,20 +120,4 @@ fn is_reworded(old_words: [[Piece]], words: [Word]) -> Bool {
   }
 
   false
-}
-
-fn with_wildcards(line: [u8], is_wild: [Bool]) -> Pattern {
-  var pieces = Pattern(), word = 0
-  for chunk in line.chunks_by(byte => pattern.is_blank(byte)) {
-    is_word = not pattern.is_blank(chunk[0])
-    if is_word and is_wild[word] {
-      pieces.push(:any_word)
-    } else {
-      pieces.append(pattern.exactly(chunk))
-    }
-
-    if is_word { word += 1 }
-  }
-
-  pieces
 }

@@ -16,6 +16,14 @@ pub fn Expected.pieces(self) -> [Piece] {
   if self is :line(pieces) { pieces } else { [] }
 }
 
+pub fn star_count(lines: [Expected]) -> Int {
+  lines.sum(line => line.pieces().count(piece => piece is :any_word))
+}
+
+pub spec fn is_plain(expected: Expected) -> Bool {
+  expected is :line(pieces) and not pieces.has(:any_word)
+}
+
 pub fn Expected.spell(self) -> List<u8> {
   match self {
     :line(pieces) => pattern.spell(pieces)
@@ -88,6 +96,24 @@ pub fn Expected.matches_line(self, line: [u8]) -> Bool {
 
 pub fn matches_anything(expected: [Expected]) -> Bool {
   not expected.is_empty() and expected.all(item => item is :gap)
+}
+
+// Without wildcards, only one output matches.
+pub proof fn plain_lines_fit_one_output(
+  expected: [Expected],
+  output: [List<u8>],
+  other: [List<u8>],
+  at: Int,
+) {
+  require 0 <= at <= expected.size, every line in expected { is_plain(line) }
+  require fits(expected, at, output, at), fits(expected, at, other, at)
+  claim output.size == other.size and every i in at..output.size { output[i] == other[i] }
+  decreases expected.size - at
+
+  if at < expected.size {
+    pattern.plain_pieces_fit_one_line(expected[at].pieces(), output[at], other[at], 0)
+    plain_lines_fit_one_output(expected, output, other, at + 1)
+  }
 }
 
 // The items from `start` up to `end` are all lines, and there's a gap just before them.

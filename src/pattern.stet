@@ -206,6 +206,15 @@ proof fn plain_pieces_fit(pattern: [Piece], line: [u8], other: [u8], at: Int) {
   if at < line.size { plain_pieces_fit(pattern, line, other, at + 1) }
 }
 
+pub proof fn plain_pieces_fit_one_line(pattern: [Piece], line: [u8], other: [u8], at: Int) {
+  require 0 <= at <= pattern.size, not pattern.has(:any_word)
+  require fits(pattern, at, line, at), fits(pattern, at, other, at)
+  claim line.size == other.size and every i in at..line.size { line[i] == other[i] }
+  decreases pattern.size - at
+
+  if at < pattern.size { plain_pieces_fit_one_line(pattern, line, other, at + 1) }
+}
+
 // Returns the pattern for a line, with a wildcard for each word that `is_wild` marks.
 pub fn with_wildcards(line: [u8], is_wild: [Bool]) -> Pattern {
   claim fits(result, 0, line, 0) and stars_are_words(result)

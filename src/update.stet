@@ -36,6 +36,22 @@ pub fn decide(expected: [Expected], runs: [Output]) -> Outcome {
     entries.is_empty() or any entry in entries { entry.expected is :line(_) }
   }
 
+  // Output is never taken for a wildcard.
+  claim if result is :updated(entries) {
+    every entry in entries { has_source(entry, expected, runs[0]) }
+  }
+
+  // No wildcard is invented, and no gap is lost.
+  claim if result is :updated(entries) {
+    lines_of(entries).count_of(:gap) == expected.count_of(:gap)
+      and expectation.star_count(lines_of(entries)) <= expectation.star_count(expected)
+  }
+
+  // A test without wildcards is only updated if its runs all printed the same.
+  claim if result is :updated(_) and every line in expected { expectation.is_plain(line) } {
+    every run in runs { run == runs[0] }
+  }
+
   if runs.all(run => expectation.matches(expected, run)) { return :passes }
 
   pairings = pairing.pair_runs(expected, runs)
@@ -56,7 +72,35 @@ pub fn decide(expected: [Expected], runs: [Output]) -> Outcome {
     panic("every run proposed this expectation, so each should match it")
   }
 
+  if lines.count(line => line is :gap) != expected.count(line => line is :gap)
+      or expectation.star_count(lines) > expectation.star_count(expected) {
+    panic("an update should keep every gap, and invent no wildcard")
+  }
+
+  proof {
+    if every line in expected { expectation.is_plain(line) } {
+      prove not lines.has(:gap)
+      prove every line in lines { expectation.is_plain(line) }
+      prove every run in runs { run == runs[0] } by {
+        expectation.plain_lines_fit_one_output(lines, run, runs[0], 0)
+      }
+    }
+  }
+
   :updated(proposals[0])
+}
+
+// A line is an old one, or was written for a line of the output. Then it only has a wildcard if the
+// line whose place it takes had one.
+spec fn has_source(entry: Entry, expected: [Expected], output: [List<u8>]) -> Bool {
+  :line(pieces) = entry.expected else return true
+  had_star = entry.place is some(place)
+    and expected.get(place) is some(:line(failing))
+    and failing.has(:any_word)
+  expected.has(entry.expected)
+    or (pattern.stars_are_words(pieces)
+      and (had_star or not pieces.has(:any_word))
+      and any line in output { pattern.fits(pieces, 0, line, 0) })
 }
 
 pub fn lines_of(entries: [Entry]) -> List<Expected> { entries.map(entry => entry.expected) }
@@ -99,6 +143,7 @@ fn propose(
   partners: [List<[u8]>],
 ) -> List<Entry> {
   claim if expectation.fits(expected, 0, output, 0) { lines_of(result) == expected }
+  claim every entry in result { has_source(entry, expected, output) }
 
   if expectation.matches(expected, output) {
     return List.filled_by(expected.size, i => Entry { expected: expected[i], place: i })

@@ -9,6 +9,10 @@ pub fn Step.old_item(self) -> Size? {
   if self is :pair(i, _) | :dropped(i) { i } else { none }
 }
 
+pub spec fn has_no_gap(steps: [Step]) -> Bool {
+  every step in steps { step is not :gap(_) }
+}
+
 // The score of a pair that needs no change. It outweighs all other scores together.
 pub const unchanged = 1 << 32
 
@@ -21,6 +25,8 @@ const max_cells_to_widen = 100_000_000
 
 // Returns the steps with the highest total score. `is_gap` has an entry for each old item.
 pub fn align(is_gap: [Bool], new_size: Size, score: fn(Size, Size) -> Int) -> List<Step> {
+  claim if not is_gap.has(true) { has_no_gap(result) }
+
   var band = Band { old_size: is_gap.size, new_size, slack: 8 }
   loop {
     steps = align_within(band, is_gap, score)
@@ -89,6 +95,8 @@ fn align_within(band: Band, is_gap: [Bool], score: fn(Size, Size) -> Int) -> Lis
 }
 
 fn trace_back(band: Band, is_gap: [Bool], moves: [List<Move>]) -> List<Step> {
+  claim if not is_gap.has(true) { has_no_gap(result) }
+
   var steps = List<Step>(), i = band.old_size, j = band.new_size
   while i > 0 or j > 0 {
     move = if i == 0 { Move.new_only } else { moves[i - 1][j - band.first_column(i)] }

@@ -13,6 +13,8 @@ type Side = before_gap | after_gap
 
 // Gives each gap back the lines that come after the replacements at its edges.
 pub fn trim(expected: [Expected], output: [List<u8>], steps: [Step]) -> List<Step> {
+  claim if align.has_no_gap(steps) { result == steps }
+
   stretches = stretches_of(expected, output, steps)
   failing = stretches
     .filter(stretch => stretch.edge is not none)
@@ -32,6 +34,10 @@ pub fn trim(expected: [Expected], output: [List<u8>], steps: [Step]) -> List<Ste
 }
 
 fn stretches_of(expected: [Expected], output: [List<u8>], steps: [Step]) -> List<Stretch> {
+  claim if align.has_no_gap(steps) {
+    every stretch in result { stretch.edge is none }
+  }
+
   chunks = steps.chunks_by(step => placing.is_settled(step, expected, output))
   List.filled_by(chunks.size, n => {
     follows_gap = n > 0 and chunks[n - 1].last() is some(:gap(_))

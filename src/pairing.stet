@@ -19,23 +19,43 @@ const replaces_loose_line = align.unchanged >> 8
 pub data Pairing { steps: List<Step>, lost: Size?, reserved: Set<Size> = Set() }
 
 pub fn pair_runs(expected: [Expected], runs: [Output]) -> List<Pairing> {
+  claim result.size == runs.size
+  claim every run in 0..runs.size {
+    if runs[run] == runs[0] { identical(result[run], result[0]) }
+  }
+
+  claim if not expected.has(:gap) {
+    every paired in result { paired.lost is none and align.has_no_gap(paired.steps) }
+  }
+
   varying = if expected.has(:gap) { varying_anywhere(runs) } else { varying_in_place(runs) }
   alignments = List.filled_by(runs.size, run => align_run(expected, runs[run], varying[run]))
   var in_gaps = List<Sketch>()
   for run, (steps, _) in alignments { in_gaps.append(taken_by_gaps(runs[run], steps)) }
 
   List.filled_by(runs.size, run => {
-    output = runs[run]
     (steps, replacements) = alignments[run]
-    var paired = drop_unplaced(placing.blocks_of(expected, output, steps), replacements)
-    return_to_gaps(edit paired.steps, (i, j) => {
-      varying[run][j]
-        and not is_anchor(expected[i], output[j])
-        and resembles_any(output[j], in_gaps)
-    })
-
-    paired
+    pair_run(expected, runs[run], varying[run], steps, replacements, in_gaps)
   })
+}
+
+// `in_gaps` is what the gaps took, in all the runs.
+fn pair_run(
+  expected: [Expected],
+  output: [List<u8>],
+  varies: [Bool],
+  steps: [Step],
+  replacements: Replacements,
+  in_gaps: [Sketch],
+) -> Pairing {
+  claim if align.has_no_gap(steps) { result.lost is none and align.has_no_gap(result.steps) }
+
+  var paired = drop_unplaced(placing.blocks_of(expected, output, steps), replacements)
+  return_to_gaps(edit paired.steps, (i, j) => {
+    varies[j] and not is_anchor(expected[i], output[j]) and resembles_any(output[j], in_gaps)
+  })
+
+  paired
 }
 
 // For each line of each run, whether some other run has something else at its position.
@@ -55,6 +75,8 @@ fn align_run(
   output: [List<u8>],
   varies: [Bool],
 ) -> (List<Step>, Replacements) {
+  claim if not expected.has(:gap) { align.has_no_gap(result.0) }
+
   steps = align_lines(expected, output, varies, Replacements())
 
   // A line that only has its position to go by doesn't keep a loose line from its replacement.
@@ -72,6 +94,8 @@ fn align_lines(
   varies: [Bool],
   replacements: Replacements,
 ) -> List<Step> {
+  claim if not expected.has(:gap) { align.has_no_gap(result) }
+
   patterns = expected.map(item => item.pieces())
   wanted = patterns.map(pieces => likeness.sketch(pieces))
   printed = output.map(line => likeness.sketch(pattern.exactly(line)))
@@ -120,6 +144,8 @@ fn resembles_any(line: [u8], others: [Sketch]) -> Bool {
 // When a line beside a gap is no longer printed, it's paired with one of the gap's own lines. This
 // gives such lines back, working outward from each gap.
 fn return_to_gaps(edit steps: List<Step>, belongs_in_gap: fn(Size, Size) -> Bool) {
+  claim if align.has_no_gap(old steps) { align.has_no_gap(steps) }
+
   // The second pass sees the steps reversed, so it covers the lines before each gap.
   for _ in 0..2 {
     var is_beside_gap = false
@@ -137,6 +163,10 @@ fn return_to_gaps(edit steps: List<Step>, belongs_in_gap: fn(Size, Size) -> Bool
 }
 
 fn drop_unplaced(blocks: [placing.Block], replacements: Replacements) -> Pairing {
+  claim if every block in blocks { not block.is_loose and align.has_no_gap(block.steps) } {
+    result.lost is none and align.has_no_gap(result.steps)
+  }
+
   var steps = List<Step>(), lost: Size? = none
   for block in blocks {
     if block.is_loose and not block.is_placed(replacements) {

@@ -13,6 +13,10 @@ pub type Replacements = Map<Size, Size?>
 pub data Block { steps: [Step], is_loose: Bool }
 
 pub fn blocks_of(expected: [Expected], output: [List<u8>], steps: [Step]) -> List<Block> {
+  claim if align.has_no_gap(steps) {
+    every block in result { not block.is_loose and align.has_no_gap(block.steps) }
+  }
+
   chunks = steps.chunks_by(step => step is :gap(_))
   List.filled_by(chunks.size, n => Block {
     steps: chunks[n],

@@ -1,5 +1,6 @@
 // Decides what becomes of one test. Each run proposes the expectation that it needs, and the test
 // is only updated if they all propose the same one.
+import ./align
 import ./expectation { Expected, Output }
 import ./likeness
 import ./pairing { Pairing }
@@ -51,6 +52,11 @@ pub fn decide(expected: [Expected], runs: [Output]) -> Outcome {
   claim if result is :updated(_) and every line in expected { expectation.is_plain(line) } {
     every run in runs { run == runs[0] }
   }
+
+  // Runs that are the same never disagree, and every other refusal needs a gap. So a failing test
+  // with no gap is always updated if its runs are the same.
+  claim if result is :refused(:disagree(found)) { runs[found.other_run] != runs[0] }
+  claim if result is :refused(:lost(_) | :unclear(_) | :only_gaps) { expected.has(:gap) }
 
   if runs.all(run => expectation.matches(expected, run)) { return :passes }
 
@@ -144,6 +150,9 @@ fn propose(
 ) -> List<Entry> {
   claim if expectation.fits(expected, 0, output, 0) { lines_of(result) == expected }
   claim every entry in result { has_source(entry, expected, output) }
+  claim if not expected.has(:gap) and align.has_no_gap(paired.steps) {
+    every entry in result { entry.expected is :line(_) }
+  }
 
   if expectation.matches(expected, output) {
     return List.filled_by(expected.size, i => Entry { expected: expected[i], place: i })
@@ -178,6 +187,10 @@ fn moved_or_exact(expected: [Expected], moved_from: Size?, line: [u8]) -> Expect
 
 fn disagreement(proposals: [List<Entry>]) -> Disagreement? {
   claim (result is none) == every each in proposals { lines_of(each) == lines_of(proposals[0]) }
+  claim if result is some(found) {
+    found.other_run < proposals.size
+      and lines_of(proposals[found.other_run]) != lines_of(proposals[0])
+  }
 
   first = lines_of(proposals[0])
   for other_run in 1..proposals.size {

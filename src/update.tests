@@ -184,7 +184,12 @@ test "the rules hold for any expectation and runs" (
       expect decide(expected, runs.reversed()) is :updated(others) and lines_of(others) == updated
     }
     :refused(:disagree(_)) => expect runs.any(run => run != runs[0])
-    :refused(:lost(_) | :unclear(_) | :only_gaps) => expect passing == 0 and expected.has(:gap)
+    :refused(:lost(at) | :unclear(at)) =>
+      expect passing == 0 and expected[..at].has(:gap) and expected[at + 1..].has(:gap)
+    :refused(:only_gaps) => {
+      expect passing == 0 and expected.has(:gap)
+      expect printed.is_empty() or runs.any(run => run != runs[0])
+    }
   }
 }
 

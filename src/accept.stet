@@ -77,6 +77,14 @@ fn without_lines(contents: [u8], left_out: Set<Size>) -> List<u8> {
 
 // A run that lacks the test may have crashed before it, so the other runs can't speak for it.
 fn judge(test_case: Test, index: Size, count: Size, recordings: [Recording]) -> Verdict {
+  // No recording is left out of an update.
+  claim if result is :decided(:updated(entries)) {
+    every recorded in recordings {
+      recorded.output(test_case.command, index, count) is some(output)
+        and expectation.fits(update.lines_of(entries), 0, output, 0)
+    }
+  }
+
   var runs = List<Output>()
   for run, recorded in recordings {
     runs.push(recorded.output(test_case.command, index, count) else return :not_recorded(run))

@@ -137,11 +137,7 @@ fn skip_word(line: [u8], start: Size) -> Size {
   claim result == word_end(line, start)
 
   var at = start
-  while at < line.size and not is_blank(line[at]) {
-    invariant start <= at <= line.size and word_end(line, at) == word_end(line, start)
-
-    at += 1
-  }
+  while at < line.size and not is_blank(line[at]) { at += 1 }
 
   at
 }
@@ -223,15 +219,15 @@ pub fn with_wildcards(line: [u8], is_wild: [Bool]) -> Pattern {
   var pieces = Pattern(), words = 0, at = 0
   while at < line.size {
     invariant 0 <= at <= line.size and matched_size(pieces, line) == at
-    invariant stars_are_words(pieces)
+    invariant 0 <= words <= is_wild.size
+      and pieces.count_of(:any_word) == is_wild[..words].count_of(true)
+
+    // This is why a wildcard only has blanks beside it.
     invariant match pieces.last() {
       none => at == 0
       some(:byte(byte)) => at > 0 and line[at - 1] == byte
       some(:any_word) => at == line.size or is_blank(line[at])
     }
-
-    invariant 0 <= words <= is_wild.size
-      and pieces.count_of(:any_word) == is_wild[..words].count_of(true)
 
     starts_word = not is_blank(line[at]) and (at == 0 or is_blank(line[at - 1]))
     if starts_word and is_wild[words] {

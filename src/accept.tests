@@ -18,8 +18,14 @@ test "the last check rejects contents that differ from what was decided" {
   before = "# note\n$ a\n| old\n$ b"
   accepted = accept_runs(before, ["$ a\n> new\n$ b\n> x\n"])
   expect accepted.contents == "# note\n$ a\n| new\n$ b\n| x\n".bytes
-  (from, to) =
-    each(("note", "NOTE"), ("new", "old"), ("$ b", "$ c"), ("| x", "x"), ("x\n", "x\n\n"))
+  (from, to) = each(
+    ("note", "NOTE"),
+    ("new", "old"),
+    ("$ b", "$ c"),
+    ("| x", "x"),
+    ("x\n", "x\n\n"),
+    ("x\n", "x\n$ c\n"),
+  )
   expect not reads_back(before, Accepted {
     ..accepted,
     contents: accepted.contents.replace(from, to),

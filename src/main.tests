@@ -87,6 +87,21 @@ test "a dry run shows the change and saves nothing" with scenarios {
   })
 }
 
+test "a dry run reports runs that all fail and differ, and shows no change" with scenarios {
+  with_tool(() => {
+    write_file("r3", second_run.replace("ms\n", "ms\n> bye\n"))
+    stdout = """
+      a.t:2: left alone: $ greet
+        the runs disagree outside the wildcards
+        r1 needs no more lines
+        r3 needs | bye
+      0 updated, 1 already passing, 1 left alone (dry run: nothing was saved)
+
+      """
+    expect run_command("--dry-run a.t r1 r2 r3") == CommandResult { exit_code: 1, stdout }
+  })
+}
+
 fn expect_error(arguments: Str, message: Str) {
   outcome = run_command(arguments)
   expect outcome.exit_code == 2 and outcome.stderr == "update-expected: {message}\n"

@@ -41,6 +41,11 @@ test "a wildcard whose word has gone doesn't cover a fixed word that some run st
   expect reworded("0 errors in * ms", ["0 errors", "2 errors"]) == "0 errors"
 }
 
+// This is a limit that README.md gives.
+test "a wildcard may follow a word that varies and isn't its old value" {
+  expect reworded("sort in * ms PASS", ["sort FAIL", "sort ERROR"]) == "sort *"
+}
+
 test "a wildcard keeps a value that only happens to equal a fixed word" {
   expect reworded("0 bad, * slow", ["none bad and 0 slow", "none bad and 1 slow"])
     == "none bad and * slow"

@@ -14,6 +14,10 @@ test "comments, other tests and the spelling of lines that match are kept" {
     == "#  top \n$ a \n| \\x41\n# why\n| new\n| \n\n$ b\n| \\x42"
 }
 
+test "a line that moves is spelled as a new one" {
+  expect rewritten("$ a\n| \\x41 *\n| x\n| y\n", "x;y;A 1") == "$ a\n| x\n| y\n| A *\n"
+}
+
 test "added lines come before the next test's comments" {
   expect rewritten("$ a\n\n# next\n$ b\n", "x;") == "$ a\n| x\n|\n\n# next\n$ b\n"
   expect rewritten("$ a\n| x\n# next\n$ b\n", "w;x;y") == "$ a\n| w\n| x\n| y\n# next\n$ b\n"

@@ -4,6 +4,10 @@
 - **What if lines that fail together between two `...` have replacements in another order?** They
   can't all be placed, and going by position would swap one check for another. So the test is left
   alone, and the report quotes the first of them.
+- **Should a failing line beside one `...` be left alone when no printed line stands out?** An
+  earlier ticket kept such lines as they were. So it only stops at a replacement that it would have
+  passed, and README.md gives the two limits that remain. The rule for a line between two `...`
+  would remove them, but would leave more tests to edit by hand.
 
 ## Rules that must always hold
 1. An updated expectation matches every supplied run of its test.
@@ -44,6 +48,7 @@
   disagree. A `*` can still stay in its own place, or on a number or a path beside its old neighbor.
 - A line with a `*` and some text of its own follows its output to a new position. A comment above
   it stays where it was. It never takes the replacement for a failing line between two `...`.
+  It's spelled as a new line would be. If a `...` covers its new position, it doesn't move there.
 - A test is left alone if updating it would leave only `...`.
 - New lines also escape control characters, invalid UTF-8 and a space or tab at the end.
 - New lines end as the file's first line does, with LF or CR LF. A last line that has no ending gets

@@ -77,6 +77,18 @@ test "runs that differ outside the wildcards are refused" {
   }))
 }
 
+test "a wildcard whose value has gone doesn't hide a fixed word that has begun to vary" {
+  expect after("0 failed in * ms", ["1 failed", "2 failed"]) == "(disagree)"
+  expect after("0 bad 0 slow in * ms", ["0 bad 0 slow", "1 bad 0 slow"]) == "(disagree)"
+  expect after("sort in * ms PASS", ["sort FAIL", "sort ERROR"]) == "(disagree)"
+  expect after("took * ms", ["error: ENOENT", "error: EACCES"]) == "(disagree)"
+}
+
+test "a wildcard whose line has gone doesn't hide a fixed line that has begun to vary" {
+  expect after(each("took * ms;0", "0;took * ms"), ["134", "139"]) == "(disagree)"
+  expect after("took * ms;PASS", ["FAIL", "ERROR"]) == "(disagree)"
+}
+
 test "a gap doesn't hide a line that varies" {
   expect after("...;count=12", ["x;count=13", "x;count=14"]) == "(disagree)"
   expect after("...;count=12;...", ["x;count=13;y", "x;count=14;y"]) == "(disagree)"

@@ -89,3 +89,82 @@ test "runs that all fail, and differ outside the wildcards, are refused" (
   expect accepted.contents.utf8_lossy() == file_of("|", story.map(part => part.before))
   expect accepted.verdicts[0].1 is :decided(:refused(:disagree(_)))
 }
+
+// The fields of a summary line. Each is a fixed check, which has begun to vary.
+table Flaky | before: Str | usual: Str    | odd: Str {
+  flips     | "PASS"      | "PASS"        | "FAIL"
+  breaks    | "PASS"      | "FAIL"        | "ERROR"
+  creeps    | "0 failed"  | "0 failed"    | "1 failed"
+  counts    | "0 failed"  | "1 failed"    | "2 failed"
+  relabeled | "0 failed"  | "failures: 1" | "failures: 2"
+  crashes   | "0"         | "134"         | "139"
+}
+
+// These are the same in every run.
+table Steady | before: Str | printed: Str {
+  name       | "sort"      | "sort"
+  punctuated | "job 7"     | "Job 7:"
+  zero       | "0 skipped" | "0 skipped"
+  grown      | "5 good"    | "6 good"
+  reworded   | "done"      | "finished"
+}
+
+// What has become of the field `in * ms`, in which # is a number.
+table Timing | printed: Str | after: Str {
+  same       | "in # ms"    | "in * ms"
+  reworded   | "after # ms" | "after * ms"
+  shortened  | "took #ms"   | "took *"
+}
+
+// A line of up to three steady fields, with each of the others put in at a drawn position.
+data Summary { steady: [Steady?; 3], positions: [Size; 2], is_timing_apart: Bool }
+
+fn Summary.with_fields(self, steady: fn(Steady) -> Str, flaky: Str, timing: Str) -> Text {
+  var fields: List<Text> = @steady.filter_map(field => field.map(each => "{steady(each)}"))
+  fields.insert(@positions[0] % (fields.size + 1), flaky)
+  var lines = List<Text>()
+  if @is_timing_apart {
+    lines.push(timing)
+  } else {
+    fields.insert(@positions[1] % (fields.size + 1), timing)
+  }
+
+  lines.insert(@positions[1] % (lines.size + 1), fields.join(" ").words().list().join(" "))
+  lines.filter(line => not line.is_empty()).join(";")
+}
+
+fn Summary.before(self, flaky: Str) -> Text {
+  @with_fields(field => field.before, flaky, "in * ms")
+}
+
+fn Summary.printed(self, flaky: Str, timing: Str) -> Text {
+  @with_fields(field => field.printed, flaky, timing)
+}
+
+// The timing is no longer printed, or is the same in every run, so its * isn't needed there.
+test "a * never takes over a fixed field that has begun to vary" (
+  summary: Summary,
+  flaky: Flaky,
+  timing: Timing?,
+  odd_run: RunNumber,
+) {
+  time = (timing?.printed else "").replace("#", "3")
+  before = summary.before(flaky.before)
+  usual = summary.printed(flaky.usual, time)
+  odd = summary.printed(flaky.odd, time)
+  accepted = tell([Part { before, usual, odd }], odd_run)
+  expect accepted.contents.utf8_lossy() == file_of("|", [before])
+  expect accepted.verdicts[0].1 is :decided(:refused(:disagree(_)))
+}
+
+test "a * stays with its own field, whatever becomes of the others" (
+  summary: Summary,
+  timing: Timing,
+  odd_run: RunNumber,
+) {
+  before = summary.before("")
+  usual = summary.printed("", timing.printed.replace("#", "3"))
+  odd = summary.printed("", timing.printed.replace("#", "4"))
+  accepted = tell([Part { before, usual, odd }], odd_run)
+  expect accepted.contents.utf8_lossy() == file_of("|", [summary.printed("", timing.after)])
+}

@@ -43,9 +43,13 @@
   they all printed it.
 - "Nothing like it was printed" means nothing like the quoted line, anywhere in any run.
 - A `*` is dropped if its word doesn't vary and nothing around it shows where it belongs.
-- A `*` isn't carried to a word that varies, if some run prints there a fixed word that the line has
-  otherwise lost, as with `sort in * ms PASS` against `sort PASS` and `sort FAIL`. Those runs
-  disagree. A `*` can still stay in its own place, or on a number or a path beside its old neighbor.
+- A `*` isn't carried to a word that varies, if the line has lost a fixed word of that kind. Those
+  runs disagree. A word isn't lost if only its case or punctuation changed, or if the `*` keeps its
+  order in the line and every run prints a new word of that kind in the fixed one's place. The words
+  of a line that has gone from just above or below count as lost too, if the printed line has as
+  many of that line's words.
+- A `*` can still stay in its own place, or beside its old neighbor. But if some run prints the lost
+  word itself there, the neighbor is only enough for a number or a path.
 - A line with a `*` and some text of its own follows its output to a new position. A comment above
   it stays where it was. It never takes the replacement for a failing line between two `...`.
   It's spelled as a new line would be. If a `...` covers its new position, it doesn't move there.

@@ -18,6 +18,10 @@ const replaces_loose_line = align.unchanged >> 8
 // that replace loose lines.
 pub data Pairing { steps: List<Step>, lost: Size?, reserved: Set<Size> = Set() }
 
+pub fn Pairing.dropped_lines(self) -> Set<Size> {
+  Set.of(@steps.filter_map(step => if step is :dropped(i) { i } else { none }))
+}
+
 pub fn pair_runs(expected: [Expected], runs: [Output]) -> List<Pairing> {
   claim result.size == runs.size
   claim every run in 0..runs.size {

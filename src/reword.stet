@@ -9,14 +9,30 @@ import ./pattern { Pattern, Piece }
 const varying_bonus = 6
 const value_bonus = 3
 
+const punctuation = ascii_set(`.,:;!?()[]"'`)
+
 // `in_runs` is what the runs have in its place.
 data Word { text: [u8], varies: Bool, in_runs: List<[u8]> }
 
-// Numbers and paths are what wildcards usually stand for.
-fn Word.looks_like_value(self) -> Bool { @text.any(byte => byte.is_digit() or byte == '/') }
+// Values, which are numbers and paths, are what wildcards usually stand for.
+type Kind = value | plain
 
-// `counterparts` has the lines that take the same place in all the runs.
-pub fn reword(failing: [Piece], line: [u8], counterparts: [[u8]]) -> Pattern {
+fn kind_of(text: [u8]) -> Kind {
+  if text.any(byte => byte.is_digit() or byte == '/') { :value } else { :plain }
+}
+
+fn kinds_of(texts: [List<u8>]) -> Set<Kind> { Set.of(texts.map(text => kind_of(text))) }
+
+fn Word.looks_like_value(self) -> Bool { kind_of(@text) == :value }
+
+// Whether the word could be a fixed word of one of these kinds, which has begun to vary.
+fn Word.may_replace(self, fixed: Set<Kind>) -> Bool {
+  @varies and @in_runs.any(text => fixed.has(kind_of(text)))
+}
+
+// `counterparts` has the lines that take the same place in all the runs. `gone` has the expected
+// lines beside the failing one that nothing replaces.
+pub fn reword(failing: [Piece], line: [u8], counterparts: [[u8]], gone: [[Piece]]) -> Pattern {
   claim pattern.fits(result, 0, line, 0) and pattern.stars_are_words(result)
   claim if not failing.has(:any_word) { not result.has(:any_word) }
 
@@ -29,8 +45,9 @@ pub fn reword(failing: [Piece], line: [u8], counterparts: [[u8]]) -> Pattern {
     words.push(Word { text, varies, in_runs: others.filter_map(other => other.get(at)) })
   }
 
-  old_words = failing.split_where(piece => piece.is_blank()).filter(word => not word.is_empty())
-  is_wild = place_wildcards(old_words, words, likeness.is_alike(failing, line))
+  old_words = old_words_of(failing)
+  rivals = rival_kinds(old_words, gone, words)
+  is_wild = place_wildcards(old_words, words, rivals, likeness.is_alike(failing, line))
   pattern.with_wildcards(line, is_wild)
 }
 
@@ -38,37 +55,63 @@ fn words_of(line: [u8]) -> List<[u8]> {
   line.split_where(byte => pattern.is_blank(byte)).filter(word => not word.is_empty())
 }
 
+fn old_words_of(pieces: [Piece]) -> List<[Piece]> {
+  pieces.split_where(piece => piece.is_blank()).filter(word => not word.is_empty())
+}
+
 fn is_wildcard(word: [Piece]) -> Bool { word is [:any_word] }
+
+fn text_of(word: [Piece]) -> List<u8> {
+  word.filter_map(piece => if piece is :byte(byte) { byte } else { none })
+}
+
+// A word is still the same word with another case, or other punctuation around it.
+fn bare(text: [u8]) -> List<u8> { text.trim_chars(punctuation).lower_ascii() }
 
 fn is_kept(old_word: [Piece], word: Word) -> Bool {
   not is_wildcard(old_word) and not word.varies and pattern.matches(old_word, word.text)
 }
 
 // Returns whether each word is to be a wildcard. One in the wrong place would loosen the test, so
-// a word that doesn't vary only gets one if its surroundings show that it's the old one's value.
-fn place_wildcards(old_words: [[Piece]], words: [Word], is_alike: Bool) -> List<Bool> {
+// a word only gets one if its surroundings show that it's the old one's value, or if it varies and
+// can't be a fixed word that has begun to, such as a count of failures.
+fn place_wildcards(
+  old_words: [[Piece]],
+  words: [Word],
+  rivals: Set<Kind>,
+  is_alike: Bool,
+) -> List<Bool> {
   pairs = pair_words(old_words, words)
   kept = pairs.filter(((i, j)) => is_kept(old_words[i], words[j]))
   is_related = is_alike or not kept.is_empty()
-  was_fixed = fixed_words_that_vary(old_words, words)
+
+  lost = lost_words(old_words, words)
+  lost_texts = Set.of(lost)
+  unreplaced = without(lost, exchanged_words(old_words, words, pairs))
+  unreplaced_kinds = kinds_of(unreplaced).union(rivals)
 
   var is_wild = List.filled(words.size, false), doubtful = List<Size>()
   for (i, j) in pairs.filter(((i, _)) => is_wildcard(old_words[i])) {
+    word = words[j]
     has_old_neighbor = kept.any(((k, l)) => (k - i).abs() == 1 and l - j == k - i)
-    is_wild[j] = if was_fixed[j] {
-      has_old_neighbor and words[j].looks_like_value()
+    is_wild[j] = if not word.varies {
+      has_old_neighbor or (is_related and word.looks_like_value())
+    } else if word.in_runs.any(text => lost_texts.has(bare(text))) {
+      has_old_neighbor and word.looks_like_value()
     } else {
-      words[j].varies or has_old_neighbor or (is_related and words[j].looks_like_value())
+      has_old_neighbor or not word.may_replace(unreplaced_kinds)
     }
 
-    if not is_wild[j] { doubtful.push(j) }
+    if not is_wild[j] and not word.may_replace(rivals) { doubtful.push(j) }
   }
 
-  // If the words were reordered, a wildcard that lost its place follows the word that varies.
+  // If the words were reordered, a wildcard that lost its place follows the word that varies. Then
+  // positions say nothing about which fixed words were exchanged.
   var spare = old_words.count(word => is_wildcard(word)) - is_wild.count(wild => wild)
   if is_reworded(old_words, words) {
+    lost_kinds = kinds_of(lost).union(rivals)
     for j, word in words {
-      if spare > 0 and word.varies and not was_fixed[j] and not is_wild[j] {
+      if spare > 0 and word.varies and not word.may_replace(lost_kinds) and not is_wild[j] {
         is_wild[j] = true
         spare -= 1
       }
@@ -83,20 +126,68 @@ fn place_wildcards(old_words: [[Piece]], words: [Word], is_alike: Bool) -> List<
   is_wild
 }
 
-// Returns whether each word varies, and is in some run a fixed word that the line has otherwise
-// lost. A wildcard there would give up a check, such as a PASS that's sometimes a FAIL.
-fn fixed_words_that_vary(old_words: [[Piece]], words: [Word]) -> List<Bool> {
-  var lost = Set.of(old_words.map(word => copy word))
-  for word in words {
-    if not word.varies { _ = lost.swap_remove(pattern.exactly(word.text)) }
+fn fixed_words(old_words: [[Piece]]) -> List<List<u8>> {
+  old_words.filter(word => not is_wildcard(word)).map(word => bare(text_of(word)))
+}
+
+fn steady_words(words: [Word]) -> List<List<u8>> {
+  words.filter(word => not word.varies).map(word => bare(word.text))
+}
+
+// Returns the fixed words that the runs don't all print any more.
+fn lost_words(old_words: [[Piece]], words: [Word]) -> List<List<u8>> {
+  without(fixed_words(old_words), steady_words(words))
+}
+
+// Returns the fixed words in whose place all the runs print a new word of the same kind.
+fn exchanged_words(old_words: [[Piece]], words: [Word], pairs: [(Size, Size)]) -> List<List<u8>> {
+  gained = Set.of(without(steady_words(words), fixed_words(old_words)))
+  pairs.filter_map(((i, j)) => {
+    if is_wildcard(old_words[i]) or words[j].varies { return none }
+    before = bare(text_of(old_words[i]))
+    after = bare(words[j].text)
+    if gained.has(after) and kind_of(after) == kind_of(before) { before } else { none }
+  })
+}
+
+// Each of `others` takes away just one word, so a line can lose one of its two zeros.
+fn without(texts: [List<u8>], others: [List<u8>]) -> List<List<u8>> {
+  var counts = Map<List<u8>, Int>()
+  for text in others { counts.increment(text) }
+
+  var left = List<List<u8>>()
+  for text in texts {
+    edit count = counts.get_or_insert(text, 0)
+    if count > 0 { count -= 1 } else { left.push(text) }
   }
 
-  words.map(word => word.varies and word.in_runs.any(text => lost.has(pattern.exactly(text))))
+  left
+}
+
+// The printed line may as well replace a line that has gone, if it has as many of that one's fixed
+// words. Returns the kinds of the words that such lines have lost.
+fn rival_kinds(old_words: [[Piece]], gone: [[Piece]], words: [Word]) -> Set<Kind> {
+  shared = shared_count(old_words, words)
+  var kinds = Set<Kind>()
+  for pieces in gone {
+    rival = old_words_of(pieces)
+    if shared_count(rival, words) >= shared { kinds.add_all(kinds_of(lost_words(rival, words))) }
+  }
+
+  kinds
+}
+
+fn shared_count(old_words: [[Piece]], words: [Word]) -> Int {
+  fixed_words(old_words).size - lost_words(old_words, words).size
 }
 
 fn pair_words(old_words: [[Piece]], words: [Word]) -> List<(Size, Size)> {
+  was_value = old_words.map(word => kind_of(text_of(word)) == :value)
   steps = align.align(List.filled(old_words.size, false), words.size, (i, j) => {
     if is_kept(old_words[i], words[j]) { return align.unchanged }
+
+    // A fixed value goes with its new value, and not with some other word.
+    if was_value[i] and not words[j].varies and words[j].looks_like_value() { return 2 }
     if not is_wildcard(old_words[i]) { return 1 }
 
     1

@@ -1,6 +1,6 @@
 // Rewords the pattern for the first of the lines, which are from different runs.
 fn reworded(failing: Str, lines: [Str]) -> Text {
-  pieces = reword(pattern.parse(failing), lines[0], lines.map(line => line.bytes))
+  pieces = reword(pattern.parse(failing), lines[0], lines.map(line => line.bytes), [])
   pattern.spell(pieces).utf8_lossy()
 }
 
@@ -41,9 +41,16 @@ test "a wildcard whose word has gone doesn't cover a fixed word that some run st
   expect reworded("0 errors in * ms", ["0 errors", "2 errors"]) == "0 errors"
 }
 
-// This is a limit that README.md gives.
-test "a wildcard may follow a word that varies and isn't its old value" {
-  expect reworded("sort in * ms PASS", ["sort FAIL", "sort ERROR"]) == "sort *"
+test "a wildcard follows a plain word if no fixed word is missing" {
+  expect reworded("Hello *", ["Hi there Ann", "Hi there Bob"]) == "Hi there *"
+  expect reworded("* logged in", ["Logged in: ann", "Logged in: bob"]) == "Logged in: *"
+  expect reworded("sort in * ms PASS", ["sort FAIL", "sort ERROR"]) == "sort FAIL"
+}
+
+// These are the limits that README.md gives.
+test "a wildcard may keep its place, or follow a number, though its old value has gone" {
+  expect reworded("sort * PASS", ["sort FAIL", "sort ERROR"]) == "sort *"
+  expect reworded("took * ms", ["error 5", "error 6"]) == "error *"
 }
 
 test "a wildcard keeps a value that only happens to equal a fixed word" {
@@ -66,7 +73,7 @@ test "the new line matches, and has no more wildcards than the old" (
 ) {
   failing = pattern.parse(old_words.map(word => word.expected).join(" "))
   printed = lines.map(words => words.map(word => word.printed).join(" "))
-  pieces = reword(failing, printed[0], [printed[1].bytes])
+  pieces = reword(failing, printed[0], [printed[1].bytes], [])
   expect pattern.matches(pieces, printed[0]) and pattern.parse(pattern.spell(pieces)) == pieces
   expect pieces.count(piece => piece is :any_word) <= failing.count(piece => piece is :any_word)
 }

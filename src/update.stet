@@ -4,7 +4,7 @@ import ./align
 import ./expectation { Expected, Output }
 import ./likeness
 import ./pairing { Pairing }
-import ./pattern
+import ./pattern { Piece }
 import ./reword
 
 // A line of the new expectation, and the position of the old line whose place it takes.
@@ -160,6 +160,7 @@ fn propose(
 
   moved = pairing.moved_lines(expected, output, paired)
   has_moved = Set.of(moved.values())
+  gone = paired.dropped_lines().difference(has_moved)
   paired.steps.filter_map(step => match step {
     :gap(i) => Entry { expected: :gap, place: i }
     :dropped(_) => none
@@ -173,12 +174,22 @@ fn propose(
       } else if moved.has(j) or has_moved.has(i) {
         moved_or_exact(expected, moved.get(j), output[j])
       } else {
-        Expected.line(reword.reword(expected[i].pieces(), output[j], partners[i]))
+        beside = gone_beside(expected, i, gone)
+        Expected.line(reword.reword(expected[i].pieces(), output[j], partners[i], beside))
       }
 
       Entry { expected: line, place: i }
     }
   })
+}
+
+// Returns the lines that have gone from just above and just below the one at `at`.
+fn gone_beside(expected: [Expected], at: Size, gone: Set<Size>) -> List<[Piece]> {
+  var start = at, end = at + 1
+  while start > 0 and gone.has(start - 1) { start -= 1 }
+  while gone.has(end) { end += 1 }
+
+  expected[start..at].map(line => line.pieces()) + expected[at + 1..end].map(line => line.pieces())
 }
 
 fn moved_or_exact(expected: [Expected], moved_from: Size?, line: [u8]) -> Expected {

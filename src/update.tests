@@ -80,6 +80,8 @@ test "runs that differ outside the wildcards are refused" {
 test "a wildcard whose value has gone doesn't hide a fixed word that has begun to vary" {
   expect after("0 failed in * ms", ["1 failed", "2 failed"]) == "(disagree)"
   expect after("0 bad 0 slow in * ms", ["0 bad 0 slow", "1 bad 0 slow"]) == "(disagree)"
+  expect after("in * ms 0 bad 0 slow", ["1 bad 0 slow", "2 bad 0 slow"]) == "(disagree)"
+  expect after("in * ms 0 job 7", ["134 Job 7:", "139 Job 7:"]) == "(disagree)"
   expect after("sort in * ms PASS", ["sort FAIL", "sort ERROR"]) == "(disagree)"
   expect after("took * ms", ["error: ENOENT", "error: EACCES"]) == "(disagree)"
 }

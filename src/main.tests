@@ -1,7 +1,9 @@
 // These tests run the real main on a simulated machine.
+import file_details
 import server/scenarios {
   CommandResult, check_all_or_nothing, check_concurrent, read_file, run_command, write_file,
 }
+import system
 
 const greet = "# Greets.\n$ greet\n| Hello\n| took * ms\n$ version\n| 1\n"
 const updated_greet = "# Greets.\n$ greet\n| Hi\n| took * ms\n$ version\n| 1\n"
@@ -153,6 +155,15 @@ test "a file that only some runs recorded is left alone, and the others go on" w
     write_file("three/sub/a.t.out", "$ x\n> y\n")
     expect_error("tests one three", "three/a.t.out: no such file or folder")
     expect read_file("tests/a.t") == greet and read_file("tests/sub/a.t") == "$ x\n| y\n"
+  })
+}
+
+test "a folder that can't be read doesn't hold up the files outside it" with scenarios {
+  with_suite(() => {
+    (folder, unreadable) = each(("tests/sub", "tests/sub"), ("one/sub", "one/sub/a.t.out"))
+    file_details.chmod(system.any_path(folder), 0)
+    expect_error("tests one two", "{unreadable}: access is denied")
+    expect read_file("tests/a.t") == updated_greet
   })
 }
 

@@ -167,6 +167,48 @@ test "a folder that can't be read doesn't hold up the files outside it" with sce
   })
 }
 
+// What can be wrong with a test file or its recording, or with the folder that one is in.
+type Damage = locked_folder | locked_file | malformed | link_to_nowhere
+
+fn Damage.inflict(self, folder: Path, name: Str) {
+  path: Path = "{folder}/{name}"
+  match self {
+    :locked_folder => file_details.chmod(folder, 0)
+    :locked_file => file_details.chmod(path, 0)
+    :malformed => io.save(path, "junk")
+    :link_to_nowhere => {
+      io.remove(path)
+      file_details.make_symlink("nowhere", path)
+    }
+  }
+}
+
+// Each of three folders has a failing test, and `scene` is given the two that aren't damaged.
+fn with_each_damage(scene: fn([Str])) {
+  folders: [Str] = ["a", "b", "c"]
+  scenarios.run(main, autostart: false, () => {
+    for folder in folders {
+      write_file("tests/{folder}/x.t", greet)
+      write_file("one/{folder}/x.t.out", first_run)
+      write_file("two/{folder}/x.t.out", second_run)
+    }
+
+    damaged = each(folders)
+    (top, name) = each(("tests", "x.t"), ("one", "x.t.out"), ("two", "x.t.out"))
+    each(Damage.all).inflict(system.any_path("{top}/{damaged}"), name)
+    scene(folders.filter(folder => folder != damaged))
+  })
+}
+
+test "whatever is wrong with one file, it's reported and the others are updated" with scenarios {
+  with_each_damage(sound => {
+    outcome = run_command("tests one two")
+    expect outcome.exit_code == 2 and outcome.stderr.count("update-expected: ") == 1
+    expect outcome.stdout.ends_with("2 updated, 2 already passing, 0 left alone\n")
+    for folder in sound { expect read_file("tests/{folder}/x.t") == updated_greet }
+  })
+}
+
 test "the wrong folders are refused" with scenarios {
   with_suite(() => {
     expect_error("tests one nowhere", "nowhere: no such file or folder")

@@ -36,26 +36,35 @@ type FileProblem { message: Text }
 // A test file, and its recording from each run.
 data Job { tests: Path, runs: List<Path> }
 
+// `problems` has a message for each part of a folder that couldn't be searched.
+data Search { jobs: List<Job> = [], problems: List<Text> = [] }
+
 // Hidden folders, such as .git, are passed over.
-fn find_jobs(tests: Path, runs: [Path]) -> List<Job> {
-  if not is_folder(tests) { return [Job { tests, runs }] }
+fn find_jobs(tests: Path, runs: [Path]) -> Search {
+  if not is_folder(tests) { return Search { jobs: [Job { tests, runs }] } }
   for run in runs {
     if not is_folder(run) { fail io.error(run, :not_folder) }
   }
 
-  var jobs = List<Job>()
-  for entry in io.walk(tests, below => not "/{below}".contains("/.")) {
+  var search = Search {}
+  entries = io.walk(tests, below => not "/{below}".contains("/."), on_failure: (_, problem) => {
+    search.problems.push("{problem.unquoted()}")
+  })
+
+  for entry in entries {
     if entry.stat.kind == :folder or not entry.name.ends_with(".t") { continue }
     recordings =
       runs.map(run => run.inside("{entry.name}.out") else panic("a listed name is valid"))
-    if recordings.any(path => io.exists(path)) {
-      jobs.push(Job { tests: entry.path, runs: recordings })
+
+    // If there's no telling whether a recording exists, the job will say why it can't be read.
+    if recordings.any(path => io.exists(path) catch _ { true }) {
+      search.jobs.push(Job { tests: entry.path, runs: recordings })
     } else {
       Console.print(printf.replace_control_chars("{entry.path}: skipped, since no run recorded it"))
     }
   }
 
-  jobs
+  search
 }
 
 fn is_folder(path: Path) -> Bool {
@@ -123,19 +132,20 @@ fn complain(message: Str) {
 
 fn main() -> u8 {
   options = cli.read<Options>(program) catch e { return cli.report(e) }
-  jobs = find_jobs(options.tests.path(), options.runs.map(run => run.path())) catch e {
+  search = find_jobs(options.tests.path(), options.runs.map(run => run.path())) catch e {
     complain("{e.unquoted()}")
     return 2
   }
 
-  if jobs.is_empty() {
+  for problem in search.problems { complain(problem) }
+  if search.jobs.is_empty() and search.problems.is_empty() {
     complain("{options.tests.path()}: no test file here was recorded")
     return 2
   }
 
   // One bad file doesn't hold up the others.
-  var tally = Tally(), has_failed = false
-  for job in jobs {
+  var tally = Tally(), has_failed = not search.problems.is_empty()
+  for job in search.jobs {
     update_file(job, options.dry_run, edit tally) catch e {
       complain(match e {
         FileProblem(problem) => problem.message

@@ -209,6 +209,22 @@ test "whatever is wrong with one file, it's reported and the others are updated"
   })
 }
 
+test "a passing file needn't be one that could be saved" with scenarios {
+  with_suite(() => {
+    write_file("tests/sub/a.t", "$ x\n| y\n")
+    if each(true, false) {
+      file_details.chmod("tests/sub", 0o555)
+    } else {
+      io.rename("tests/sub/a.t", "tests/sub/shared")
+      file_details.make_symlink("shared", "tests/sub/a.t")
+    }
+
+    outcome = run_command("tests one two")
+    expect outcome.stderr == "" and outcome.exit_code == 0
+    expect outcome.stdout.ends_with("1 updated, 2 already passing, 0 left alone\n")
+  })
+}
+
 test "the wrong folders are refused" with scenarios {
   with_suite(() => {
     expect_error("tests one nowhere", "nowhere: no such file or folder")

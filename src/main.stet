@@ -109,6 +109,11 @@ fn update_file(job: Job, is_dry_run: Bool, edit tally: Tally) {
   claim if is_dry_run { io.update never called }
   claim before io.update(saved, _, _, _) { identical(saved, job.tests) }
 
+  // The right to change a file is only needed if it has something to accept.
+  claim before io.update(_, _, _, _) {
+    any accept.accept(contents, _) returned accepted { accepted.contents != contents }
+  }
+
   path = job.tests
   recordings = job.runs.map(run => read_recording(run))
   verdicts = (if is_dry_run {

@@ -28,6 +28,8 @@
 - Commands that only a recording has are ignored.
 - In a folder, a test file that no run recorded is skipped with a note. It's an error if only some
   runs recorded it, or if no file was recorded at all. Hidden folders are passed over.
+- A link that's named on the command line is followed. Inside a folder, a linked subfolder of tests
+  is passed over, a linked test file can't be saved, and a link that leads out can't be read.
 - A bad file or subfolder doesn't stop the others from being updated. Each file is saved by itself.
 - A recording that doesn't end with a newline is refused as cut short. Exit codes aren't recorded,
   nor is whether an output ended with a newline. A carriage return in output is part of it.

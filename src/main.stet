@@ -2,14 +2,14 @@
 import cli
 import io
 import printf
-import ./accept { Verdict }
+import ./accept { Accepted, Verdict }
 import ./recording { Recording }
 import ./report { Tally }
 import ./syntax
 import ./test_file { Test }
 
 // Files only change by being replaced whole, and never in a dry run.
-claim never uses files except [files.read, io.update]
+claim never uses files except [files.read, io.update, io.sync, io.sync_parent]
 
 claim never uses io.update except [save_accepted]
 
@@ -80,17 +80,28 @@ fn read_recording(path: Path) -> Recording {
   recording.parse(io.read(path)) catch syntax.Error(mistake) { fail syntax_problem(path, mistake) }
 }
 
-// Other updates of the file wait their turn, and a file that doesn't change isn't replaced.
-fn save_accepted(path: Path, recordings: [Recording]) -> List<(Test, Verdict)> {
+// What a file held when it was first read, and what was accepted into that.
+type Draft { before: List<u8>, accepted: Accepted }
+  claim accept.reads_back(@before, @accepted)
+
+// Another update may have changed the file since the draft was made.
+fn Draft.redone_for(self, contents: [u8], recordings: [Recording]) -> Accepted {
+  claim if succeeds { accept.reads_back(contents, result) }
+
+  if contents == @before { @accepted } else { accept.accept(contents, recordings) }
+}
+
+// Other updates of the file wait their turn.
+fn save_accepted(path: Path, recordings: [Recording], draft: Draft) -> List<(Test, Verdict)> {
   var verdicts = List<(Test, Verdict)>()
   io.update(path, contents => {
     // What's saved has passed the last check, against what the file held.
     claim if succeeds {
       contents is some(before)
-        and accept.reads_back(before, accept.Accepted { contents: result, verdicts })
+        and accept.reads_back(before, Accepted { contents: result, verdicts })
     }
 
-    accepted = accept.accept(contents else fail io.error(path, :missing), recordings)
+    accepted = draft.redone_for(contents else fail io.error(path, :missing), recordings)
     verdicts = accepted.verdicts
     accepted.contents
   })
@@ -98,10 +109,19 @@ fn save_accepted(path: Path, recordings: [Recording]) -> List<(Test, Verdict)> {
   verdicts
 }
 
-fn preview_accepted(path: Path, recordings: [Recording]) -> List<(Test, Verdict)> {
-  contents = io.read(path)
-  accepted = accept.accept(contents, recordings)
-  for line in report.diff_lines("{path}", contents, accepted.contents) { Console.print(line) }
+fn accept_file(path: Path, recordings: [Recording], is_dry_run: Bool) -> List<(Test, Verdict)> {
+  before = io.read(path)
+  accepted = accept.accept(before, recordings)
+  if is_dry_run {
+    for line in report.diff_lines("{path}", before, accepted.contents) { Console.print(line) }
+  } else if accepted.contents != before {
+    return save_accepted(path, recordings, Draft { before, accepted })
+  } else {
+    // An earlier update may have been stopped before its work reached the disk.
+    io.sync(path)
+    io.sync_parent(path)
+  }
+
   accepted.verdicts
 }
 
@@ -116,11 +136,7 @@ fn update_file(job: Job, is_dry_run: Bool, edit tally: Tally) {
 
   path = job.tests
   recordings = job.runs.map(run => read_recording(run))
-  verdicts = (if is_dry_run {
-    preview_accepted(path, recordings)
-  } else {
-    save_accepted(path, recordings)
-  }) catch syntax.Error(mistake) {
+  verdicts = accept_file(path, recordings, is_dry_run) catch syntax.Error(mistake) {
     fail syntax_problem(path, mistake)
   }
 

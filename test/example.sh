@@ -24,3 +24,9 @@ code=0
 test "$code" = 1
 test expected -nt demo.t
 grep -qx '0 updated, 2 already passing, 1 left alone' report
+
+# The recorder finds the commands that the tool does, and keeps every byte that they print.
+printf '\357\273\277$ printf "a\\0b"\n' > odd.t
+sh "$example/record.sh" odd.t > run
+"$PROGRAM" odd.t run > report
+grep -qxF '| a\x00b' odd.t

@@ -13,6 +13,13 @@ pub data Accepted { contents: List<u8>, verdicts: List<(Test, Verdict)> }
 pub fn accept(contents: [u8], recordings: [Recording]) -> Accepted {
   claim if succeeds { reads_back(contents, result) }
 
+  // No recording is left out of a verdict.
+  claim if succeeds {
+    every (test_case, verdict) in result.verdicts {
+      every recorded in recordings { is_borne_out(test_case, verdict, recorded) }
+    }
+  }
+
   tests = test_file.parse(contents)
   var counts = Map<List<u8>, Int>()
   for each in tests { counts.increment(each.command) }
@@ -32,6 +39,20 @@ pub fn accept(contents: [u8], recordings: [Recording]) -> Accepted {
   }
 
   accepted
+}
+
+// A test that's said to pass, or is updated, matches an output that its command has in the run.
+spec fn is_borne_out(test_case: Test, verdict: Verdict, recorded: Recording) -> Bool {
+  outputs = recorded.outputs_of(test_case.command)
+  match verdict {
+    :decided(:passes) => any output in outputs {
+      expectation.fits(test_case.expected, 0, output, 0)
+    }
+    :decided(:updated(entries)) => any output in outputs {
+      expectation.fits(update.lines_of(entries), 0, output, 0)
+    }
+    :decided(:refused(_)) | :not_recorded(_) => true
+  }
 }
 
 // Hand-written files are at stake, so the new contents are read again before anyone can save them.
@@ -84,6 +105,8 @@ fn judge(test_case: Test, index: Size, count: Size, recordings: [Recording]) -> 
         and expectation.fits(update.lines_of(entries), 0, output, 0)
     }
   }
+
+  claim every recorded in recordings { is_borne_out(test_case, result, recorded) }
 
   var runs = List<Output>()
   for run, recorded in recordings {

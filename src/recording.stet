@@ -30,6 +30,10 @@ pub fn parse(contents: [u8]) -> Recording {
   recording
 }
 
+pub spec fn Recording.outputs_of(self, command: [u8]) -> [Output] {
+  if @outputs.get(command) is some(outputs) { outputs } else { [] }
+}
+
 // Returns the output of a command that a test file runs `count` times, for the time at `index`.
 // If the recording has it any other number of times, there's no telling which output is whose.
 pub fn Recording.output(self, command: [u8], index: Size, count: Size) -> read Output? {

@@ -1,13 +1,21 @@
 # Notes
 
 ## Open questions
+- **Should a test be left alone when a line that's still printed has moved into a `...`?** Today the
+  line is deleted, as one that has gone is, so the test checks less. Keeping it would take a new
+  `...`, or writing out the lines on the way. The alternative is to report it for editing by hand.
+- **Should a `*` in a reworded line ever cover a varying word on a guess?** The runs can't show
+  whether that word is the old value. Today it's refused if it could be a lost fixed word, and
+  README.md gives the two guesses that remain. Allowing a `*` only beside its old neighbor would
+  remove one, but would refuse `Running with pid *` against `Started as process 12`.
 - **What if lines that fail together between two `...` have replacements in another order?** They
   can't all be placed, and going by position would swap one check for another. So the test is left
   alone, and the report quotes the first of them.
 - **Should a failing line beside one `...` be left alone when no printed line stands out?** An
   earlier ticket kept such lines as they were. So it only stops at a replacement that it would have
-  passed, and README.md gives the two limits that remain. The rule for a line between two `...`
-  would remove them, but would leave more tests to edit by hand.
+  passed, and README.md gives the limits that remain. The worst is that `PASS sort` can become
+  `PASS eval` though `FAIL sort` was printed, even between two `...` if a line beside it matches.
+  The rule for a line between two `...` would stop that, but would leave more tests to edit by hand.
 
 ## Rules that must always hold
 1. An updated expectation matches every supplied run of its test.

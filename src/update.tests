@@ -325,6 +325,14 @@ test "beside a gap, the output is written out as far as the line that an expecte
     == "tests;PASS export;..."
 }
 
+// So are these, which NOTES.md asks about.
+test "a check can be lost to a gap that it has moved into, or swapped beside a match" {
+  expect after("took * ms;a;b;...", ["a;b;took 1 ms", "a;b;took 2 ms"]) == "a;b;..."
+  expect after("a;...;b;total 3;...", ["a;total 3;b"]) == "a;...;b;..."
+  expect after("...;PASS sort;PASS merge;...", ["FAIL sort;PASS eval;PASS merge"])
+    == "...;PASS eval;PASS merge;..."
+}
+
 // What a gap covers. Most of these are more like a check than the check's own replacement is.
 table CoveredLine | text: Str {
   eval            | "PASS eval"

@@ -362,3 +362,95 @@ test "a check on a listing that's now empty isn't deleted" with scenarios {
     expect read_file("a.t") == tests
   })
 }
+
+fn moved_report(command: Str, line: Str) -> Text {
+  """
+    a.t:1: left alone: $ {command}
+      this line has moved to where only ... would cover it, so edit it by hand
+      | {line}
+
+    """
+}
+
+test "a check that has moved to where only a gap would cover it is left alone" with scenarios {
+  check = "$ check\n| Starting\n| ...\n| 12 passed\n| 0 failed\n"
+  greeting = "$ greet\n> hello\n"
+  run = listing_run(["Starting", "test a", "test b", "0 failed", "12 passed"]) + greeting
+  with_listing(check + "$ greet\n| hi\n", run, run, () => {
+    rest = "a.t:6: updated: $ greet\n1 updated, 0 already passing, 1 left alone\n"
+    expect run_command("a.t run1 run2")
+      == CommandResult { exit_code: 1, stdout: moved_report("check", "0 failed") + rest }
+    expect read_file("a.t") == check + "$ greet\n| hello\n"
+
+    write_file("old", listing_run(["Starting", "test a", "12 passed", "0 failed"]) + greeting)
+    expect run_command("a.t old")
+      == CommandResult { stdout: "0 updated, 2 already passing, 0 left alone\n" }
+  })
+}
+
+test "the report quotes the first check that has moved, though its word varies" with scenarios {
+  tests = "$ build\n| took * ms\n| version 2\n| fetch\n| compile\n| link\n| ...\n"
+  run = "$ build\n> fetch\n> compile\n> link\n> version 2\n"
+  with_listing(tests, "{run}> took 3 ms\n", "{run}> took 4 ms\n", () => {
+    stdout = moved_report("build", "took * ms")
+      + "0 updated, 0 already passing, 1 left alone (dry run: nothing was saved)\n"
+    expect run_command("--dry-run a.t run1 run2") == CommandResult { exit_code: 1, stdout }
+  })
+}
+
+test "a check that has moved within a listing isn't swapped for a sibling" with scenarios {
+  tests = listing_test(["PASS lex", "PASS eval", "PASS sort"])
+  run = listing_run(["PASS sort", "PASS lex", "PASS eval", "PASS db"])
+  with_listing(tests, run, run, () => {
+    stdout = moved_report("check", "PASS sort") + "0 updated, 0 already passing, 1 left alone\n"
+    expect run_command("a.t run1 run2") == CommandResult { exit_code: 1, stdout }
+    expect read_file("a.t") == tests
+  })
+}
+
+test "a moved line may go if it's empty, some run lacks it, or another line matches it"
+    with scenarios {
+  tests = "$ blank\n|\n| fetch\n| link\n| ...\n"
+    + "$ once\n| retrying\n| fetch\n| link\n| ...\n"
+    + "$ twice\n| ok\n| ok\n| fetch\n| link\n| ...\n"
+    + "$ plain\n| ok\n| fetch\n| link\n"
+  run = "$ blank\n> fetch\n> link\n> x\n> \n> y\n"
+    + "$ once\n> fetch\n> link\n> retrying\n"
+    + "$ twice\n> ok\n> fetch\n> link\n> x\n> ok\n"
+    + "$ plain\n> fetch\n> link\n> ok\n"
+  with_listing(tests, run, run.replace("retrying", "x"), () => {
+    stdout = """
+      --- a.t
+      +++ a.t
+      @@ -1,20 +1,17 @@
+       $ blank
+      -|
+       | fetch
+       | link
+       | ...
+       $ once
+      -| retrying
+       | fetch
+       | link
+       | ...
+       $ twice
+       | ok
+      -| ok
+       | fetch
+       | link
+       | ...
+       $ plain
+      -| ok
+       | fetch
+       | link
+      +| ok
+      a.t:1: updated: $ blank
+      a.t:6: updated: $ once
+      a.t:11: updated: $ twice
+      a.t:17: updated: $ plain
+      4 updated, 0 already passing, 0 left alone (dry run: nothing was saved)
+
+      """
+    expect run_command("--dry-run a.t run1 run2") == CommandResult { stdout }
+  })
+}

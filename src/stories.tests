@@ -168,3 +168,35 @@ test "a * stays with its own field, whatever becomes of the others" (
   accepted = tell([Part { before, usual, odd }], odd_run)
   expect accepted.contents.utf8_lossy() == file_of("|", [summary.printed("", timing.after)])
 }
+
+// A line of a listing, which every run prints. One that the test has no line for is new.
+table Listed | before: Str    | usual: Str     | odd: Str {
+  plain      | "PASS @;"      | "PASS @;"      | "PASS @;"
+  timed      | "@ took * ms;" | "@ took 1 ms;" | "@ took 2 ms;"
+  bare       | "@;"           | "@;"           | "@;"
+  new        | ""             | "PASS @;"      | "PASS @;"
+  in_gap     | "...;"         | "PASS @;"      | "PASS @;"
+}
+
+// The lines are printed in the order of their ranks.
+type Shuffled = List<(Listed, u8)> where it.size <= 7
+
+test "in whatever order its lines are now printed, a test still fails if a check breaks" (
+  listing: Shuffled,
+  odd_run: RunNumber,
+) {
+  order = List.filled_by(listing.size, at => at).sorted_by(at => listing[at].1)
+  usual = order.map(at => listing[at].0.usual.replace("@", names[at])).join("")
+  odd = order.map(at => listing[at].0.odd.replace("@", names[at])).join("")
+  before = List.filled_by(listing.size, at => listing[at].0.before.replace("@", names[at])).join("")
+  accepted = tell([Part { before, usual, odd }], odd_run)
+  if accepted.verdicts[0].1 is :decided(:refused(_)) {
+    expect accepted.contents.utf8_lossy() == file_of("|", [before])
+  }
+
+  for at, (line, _) in listing {
+    if line is :new | :in_gap { continue }
+    broken = recording.parse(file_of(">", [usual.replace(names[at], "broken")]))
+    expect accept.accept(accepted.contents, [broken]).verdicts[0].1 != :decided(:passes)
+  }
+}

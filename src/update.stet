@@ -6,6 +6,7 @@ import ./likeness
 import ./pairing { Pairing }
 import ./pattern { Piece }
 import ./reword
+import ./unchecked
 
 // A line of the new expectation, and the position of the old line whose place it takes.
 pub data Entry { expected: Expected, place: Size? }
@@ -35,6 +36,21 @@ pub fn decide(expected: [Expected], runs: [Output]) -> Outcome {
   // An updated test can still fail.
   claim if result is :updated(entries) {
     entries.is_empty() or any entry in entries { entry.expected is :line(_) }
+  }
+
+  // An update leaves no expected line unchecked.
+  claim if result is :updated(entries) {
+    every line in expected { not unchecked.is_left_unchecked(line, lines_of(entries), runs) }
+  }
+
+  // If I checked for a line, and every run still prints it, it's still checked.
+  claim if result is :updated(entries) {
+    every printed in runs[0] {
+      if every run in runs { run.has(printed) }
+          and any line in expected { unchecked.is_check(line) and unchecked.fits_line(line, printed) } {
+        unchecked.is_checked(printed, lines_of(entries))
+      }
+    }
   }
 
   // Output is never taken for a wildcard.

@@ -1,9 +1,10 @@
 # Notes
 
 ## Open questions
-- **Should a test be left alone when a line that's still printed has moved into a `...`?** Today the
-  line is deleted, as one that has gone is, so the test checks less. Keeping it would take a new
-  `...`, or writing out the lines on the way. The alternative is to report it for editing by hand.
+- **Should a line of nothing but `*` count as still checking a line that has moved?** Today it does:
+  such lines "don't count" as ones that can be left unchecked, but any line of the new expectation
+  other than a `...` can match. So against `a`, `b`, `ok`, `x`, the test `ok`, `a`, `b`, `...`, `*`
+  loses its `ok`. The other reading would leave that test alone.
 - **Should a `*` in a reworded line ever cover a varying word on a guess?** The runs can't show
   whether that word is the old value. Today it's refused if it could be a lost fixed word, and
   README.md gives the two guesses that remain. Allowing a `*` only beside its old neighbor would
@@ -29,6 +30,8 @@
 8. A check that stands alone between two `...` is never moved to a line that shares with it only
    what other printed lines have too.
 9. A test that's left alone stays the same byte for byte.
+10. An update never leaves only a `...` to match a line that I checked for and that every run still
+    prints. README.md says which lines count.
 
 ## Other rules
 - Tests are found in a recording by their command. A repeated command is paired in order. If any
@@ -62,7 +65,8 @@
   word itself there, the neighbor is only enough for a number or a path.
 - A line with a `*` and some text of its own follows its output to a new position. A comment above
   it stays where it was. It never takes the replacement for a failing line between two `...`.
-  It's spelled as a new line would be. If a `...` covers its new position, it doesn't move there.
+  It's spelled as a new line would be. If a `...` covers its new position, it doesn't move there,
+  and README.md's rule for a line that has moved applies.
 - A test is left alone if updating it would leave only `...`.
 - New lines also escape control characters, invalid UTF-8 and a space or tab at the end.
 - New lines end as the file's first line does, with LF or CR LF. A last line that has no ending gets

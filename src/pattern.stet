@@ -14,6 +14,11 @@ pub fn is_blank(byte: u8) -> Bool { byte == ' ' or byte == '\t' }
 
 pub fn Piece.is_blank(self) -> Bool { self is :byte(byte) and is_blank(byte) }
 
+// Whether there's anything but wildcards and blanks.
+pub fn has_text(pattern: [Piece]) -> Bool {
+  pattern.any(piece => piece is :byte(_) and not piece.is_blank())
+}
+
 // No wildcard has anything but a blank beside it.
 pub spec fn stars_are_words(pattern: [Piece]) -> Bool {
   every at in 1..pattern.size { may_adjoin(pattern[at - 1], pattern[at]) }
@@ -209,6 +214,17 @@ pub proof fn plain_pieces_fit_one_line(pattern: [Piece], line: [u8], other: [u8]
   decreases pattern.size - at
 
   if at < pattern.size { plain_pieces_fit_one_line(pattern, line, other, at + 1) }
+}
+
+pub proof fn plain_pieces_are_exact(pattern: [Piece], line: [u8], at: Int) {
+  require 0 <= at <= pattern.size
+  claim if not pattern.has(:any_word) and fits(pattern, at, line, at) {
+    line.size == pattern.size and every i in at..line.size { pattern[i] == :byte(line[i]) }
+  }
+
+  decreases pattern.size - at
+
+  if at < pattern.size { plain_pieces_are_exact(pattern, line, at + 1) }
 }
 
 // Returns the pattern for a line, with a wildcard for each word that `is_wild` marks.

@@ -17,6 +17,7 @@ pub type Refusal =
   | disagree(Disagreement)
   | lost(Size)     // This expected line is between gaps, and nothing like it was printed.
   | unclear(Size)  // This one is between gaps, and none of the lines like it stands out.
+  | moved(Size)    // This one is still printed, but only a gap would cover it.
   | only_gaps      // The test would pass whatever is printed.
 
 // The first line that the first run and another one need to be different. None means no more lines.
@@ -40,16 +41,26 @@ pub fn decide(expected: [Expected], runs: [Output]) -> Outcome {
 
   // An update leaves no expected line unchecked.
   claim if result is :updated(entries) {
-    every line in expected { not unchecked.is_left_unchecked(line, lines_of(entries), runs) }
+    every line in expected {
+      not unchecked.is_left_unchecked(line, lines_of(entries), runs)
+    }
   }
 
   // If I checked for a line, and every run still prints it, it's still checked.
   claim if result is :updated(entries) {
     every printed in runs[0] {
-      if every run in runs { run.has(printed) }
-          and any line in expected { unchecked.is_check(line) and unchecked.fits_line(line, printed) } {
+      if every run in runs { run.has(printed) } and any line in expected {
+        unchecked.is_check(line) and unchecked.fits_line(line, printed)
+      } {
         unchecked.is_checked(printed, lines_of(entries))
       }
+    }
+  }
+
+  // A line that's said to have moved is a check that every run still prints.
+  claim if result is :refused(:moved(at)) {
+    unchecked.is_check(expected[at]) and every run in runs {
+      any printed in run { unchecked.fits_line(expected[at], printed) }
     }
   }
 
@@ -72,7 +83,9 @@ pub fn decide(expected: [Expected], runs: [Output]) -> Outcome {
   // Runs that are the same never disagree, and every other refusal needs a gap. So a failing test
   // with no gap is always updated if its runs are the same.
   claim if result is :refused(:disagree(found)) { runs[found.other_run] != runs[0] }
-  claim if result is :refused(:lost(_) | :unclear(_) | :only_gaps) { expected.has(:gap) }
+  claim if result is :refused(:lost(_) | :unclear(_) | :moved(_) | :only_gaps) {
+    expected.has(:gap)
+  }
 
   if runs.all(run => expectation.matches(expected, run)) { return :passes }
 
@@ -98,6 +111,8 @@ pub fn decide(expected: [Expected], runs: [Output]) -> Outcome {
       or expectation.star_count(lines) > expectation.star_count(expected) {
     panic("an update should keep every gap, and invent no wildcard")
   }
+
+  if unchecked.first_line(expected, lines, runs) is some(at) { return :refused(:moved(at)) }
 
   proof {
     if every line in expected { expectation.is_plain(line) } {

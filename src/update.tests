@@ -13,6 +13,7 @@ fn after(expected: Str, runs: [Str]) -> Text {
     :refused(:disagree(_)) => "(disagree)"
     :refused(:lost(_)) => "(lost)"
     :refused(:unclear(_)) => "(unclear)"
+    :refused(:moved(_)) => "(moved)"
     :refused(:only_gaps) => "(only gaps)"
   }
 }
@@ -158,8 +159,9 @@ test "lines that fail together all get their replacements, or the test is left a
 }
 
 test "a line that has moved doesn't take the replacement for a check between gaps" {
-  expect after("PASS *;a;b;...;PASS sort;...", ["a;b;PASS eval;PASS Sort;PASS export"])
-    == "a;b;...;PASS Sort;..."
+  expected = "PASS *;a;b;...;PASS sort;..."
+  expect after(expected, ["a;b;PASS eval 1;PASS Sort;PASS export 2"]) == "a;b;...;PASS Sort;..."
+  expect outcome_of(expected, ["a;b;PASS eval;PASS Sort;PASS export"]) == :refused(:moved(0))
 }
 
 test "a line that's beside a match or a single gap needs no term of its own" {
@@ -200,6 +202,10 @@ test "the rules hold for any expectation and runs" (
     :refused(:disagree(_)) => expect runs.any(run => run != runs[0])
     :refused(:lost(at) | :unclear(at)) =>
       expect passing == 0 and expected[..at].has(:gap) and expected[at + 1..].has(:gap)
+    :refused(:moved(at)) => {
+      expect passing == 0 and expected.has(:gap)
+      expect runs.all(run => run.any(line => expected[at].matches_line(line)))
+    }
     :refused(:only_gaps) => {
       expect passing == 0 and expected.has(:gap)
       expect printed.is_empty() or runs.any(run => run != runs[0])
@@ -325,12 +331,45 @@ test "beside a gap, the output is written out as far as the line that an expecte
     == "tests;PASS export;..."
 }
 
-// So are these, which NOTES.md asks about.
-test "a check can be lost to a gap that it has moved into, or swapped beside a match" {
-  expect after("took * ms;a;b;...", ["a;b;took 1 ms", "a;b;took 2 ms"]) == "a;b;..."
-  expect after("a;...;b;total 3;...", ["a;total 3;b"]) == "a;...;b;..."
+// So is this.
+test "a check can be swapped beside a match" {
   expect after("...;PASS sort;PASS merge;...", ["FAIL sort;PASS eval;PASS merge"])
     == "...;PASS eval;PASS merge;..."
+}
+
+test "a check isn't lost to a gap that it has moved into" {
+  expect after("took * ms;a;b;...", ["a;b;took 1 ms", "a;b;took 2 ms"]) == "(moved)"
+  expect outcome_of("a;...;b;total 3;...", ["a;total 3;b"]) == :refused(:moved(3))
+  expect outcome_of("gone;x;y;a;b;c;...", ["a;b;c;y;x"]) == :refused(:moved(1))
+}
+
+test "a moved line only counts if it has more than wildcards and blanks" {
+  (line, printed) = each(("", ""), ("*", "x"), ("* *", "x y"), (" *\t*", " x\ty"), (`\x20`, " "))
+  expect after("{line};a 1 2;b 1 2;...", ["a 1 2;b 1 2;{printed}"]) == "a 1 2;b 1 2;..."
+  expect after(`\*;a;b;...`, ["a;b;*"]) == "(moved)"
+  expect after(`\...;a;b;...`, ["a;b;..."]) == "(moved)"
+}
+
+test "a moved line is only left unchecked if that's so in every run" {
+  var runs = List.filled(4, "a;b;took 1 ms")
+  runs[each(0..4)] = "a;b;x"
+  expect after("took * ms;a;b;...", runs.map(run => run[..])) == "a;b;..."
+
+  expected = "took * ms;a;b;...;took 1 ms"
+  expect after(expected, ["a;b;took 2 ms;took 1 ms", "a;b;took 3 ms;took 1 ms"]) == "(moved)"
+  expect after(expected, ["a;b;took 2 ms;took 1 ms", "a;b;took 1 ms;took 1 ms"])
+    == "a;b;...;took 1 ms"
+}
+
+test "a moved line is still checked by any line that matches it, wherever that stands" {
+  expect after("0 failed;a;b;...;* failed", ["a;b;0 failed;1 failed"]) == "a;b;...;* failed"
+  expect after("ok;a;b;...;*", ["a;b;ok;x"]) == "a;b;...;*"
+}
+
+test "any other reason to leave a test alone comes before a moved line" {
+  expect after("ok;a;b;...;n=1", ["a;b;ok;n=2", "a;b;ok;n=3"]) == "(disagree)"
+  expect after("ok;a;b;...;PASS;...", ["a;b;ok;x"]) == "(lost)"
+  expect after("ok;a;b;...;PASS sort;...", ["a;b;ok;PASS eval;PASS export"]) == "(unclear)"
 }
 
 // What a gap covers. Most of these are more like a check than the check's own replacement is.

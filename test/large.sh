@@ -49,3 +49,16 @@ check
 { printf '$ run\n| ...\n'; repeat 100 '| PASS sort_%d\n'; echo '| ...'; } > a.t
 sed s/PASS/FAIL/ a.t > expected
 check
+
+# A check that has moved into a long listing, past many lines that are kept and many that are new.
+{ printf '$ run\n| PASS *\n| a\n| b\n'; repeat 100 '| line %d took *\n'; echo '| ...'; } > a.t
+cp a.t expected
+for run in 1 2; do
+  { echo '$ run'; repeat 100000 '> new line %d\n'; printf '> a\n> b\n'
+    repeat 100 "> line %d took $run\n"; repeat 100000 '> PASS %d\n'; } > run$run
+done
+code=0
+"$PROGRAM" a.t run1 run2 > report || code=$?
+test "$code" = 1
+grep -qxF '  | PASS *' report
+cmp expected a.t

@@ -19,7 +19,7 @@
   The rule for a line between two `...` would stop that, but would leave more tests to edit by hand.
 
 ## Rules that must always hold
-1. An updated expectation matches every supplied run of its test.
+1. An updated expectation matches every supplied run of its test, however many there are.
 2. If my runs disagree outside the wildcards, the test is left alone and I'm told. No wildcard is
    invented to cover the difference.
 3. My passing tests, commands and comments stay the same byte for byte.

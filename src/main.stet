@@ -17,6 +17,11 @@ claim before io.update(_, _, _, _) {
   any cli.read<Options>(_, _, _, _, _) returned options { not options.dry_run }
 }
 
+// A file is always judged by as many recordings as the command line has runs.
+claim before accept.accept(_, recordings) {
+  any cli.read<Options>(_, _, _, _, _) returned options { recordings.size == options.runs.size }
+}
+
 // Writes the output of recorded runs into the expectations of test files.
 data Options {
   tests: cli.File,  // a test file, or a folder of files named *.t
@@ -41,6 +46,10 @@ data Search { jobs: List<Job> = [], problems: List<Text> = [] }
 
 // Hidden folders, such as .git, are passed over.
 fn find_jobs(tests: Path, runs: [Path]) -> Search {
+  claim if succeeds {
+    every job in result.jobs { job.runs.size == runs.size }
+  }
+
   if not is_folder(tests) { return Search { jobs: [Job { tests, runs }] } }
   for run in runs {
     if not is_folder(run) { fail io.error(run, :not_folder) }

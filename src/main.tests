@@ -454,3 +454,62 @@ test "a moved line may go if it's empty, some run lacks it, or another line matc
     expect run_command("--dry-run a.t run1 run2") == CommandResult { stdout }
   })
 }
+
+// Returns the report on a test of `count` that two runs disagree about.
+fn count_report(file: Str, first: Str, other: Str) -> Text {
+  """
+    {file}:1: left alone: $ count
+      the runs disagree outside the wildcards
+      {first} needs | 1 error
+      {other} needs | 2 errors
+
+    """
+}
+
+const count_test = "$ count\n| 0 errors\n"
+const usual_count = "$ count\n> 1 error\n"
+const odd_count = "$ count\n> 2 errors\n"
+
+test "any one of many runs can stop an update, and the report names it" with scenarios {
+  run_count = each(2, 3, 4, 9)
+  odd_run = each(2..=run_count)
+  (tests, suffix) = each(("t", ""), ("t/a.t", "/a.t.out"))
+  scenarios.run(main, autostart: false, files: [("t/a.t", count_test)], () => {
+    var arguments = "{tests}"
+    for run in 1..=run_count {
+      write_file("r{run}/a.t.out", if run == odd_run { odd_count } else { usual_count })
+      arguments.add(" r{run}{suffix}")
+    }
+
+    stdout = count_report("t/a.t", "r1/a.t.out", "r{odd_run}/a.t.out")
+      + "0 updated, 0 already passing, 1 left alone\n"
+    expect run_command(arguments) == CommandResult { exit_code: 1, stdout }
+    expect read_file("t/a.t") == count_test
+  })
+}
+
+const count_and_greet = count_test + "$ greet\n| hi\n"
+
+// Of three runs, only the second disagrees about `count`.
+fn with_three_runs(scene: fn()) {
+  greeting = "$ greet\n> hello\n"
+  scenarios.run(main, autostart: false, files: [("a.t", count_and_greet)], () => {
+    for n, count in [usual_count, odd_count, usual_count] {
+      write_file("run{n + 1}", count + greeting)
+    }
+
+    scene()
+  })
+}
+
+fn three_run_result() -> CommandResult {
+  rest = "a.t:3: updated: $ greet\n1 updated, 0 already passing, 1 left alone\n"
+  CommandResult { exit_code: 1, stdout: count_report("a.t", "run1", "run2") + rest }
+}
+
+test "the report names the run that disagrees, and the next test is updated" with scenarios {
+  with_three_runs(() => {
+    expect run_command("a.t run1 run2 run3") == three_run_result()
+    expect read_file("a.t") == count_and_greet.replace("hi", "hello")
+  })
+}

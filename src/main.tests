@@ -3,6 +3,7 @@ import file_details
 import server/scenarios {
   CommandResult, check_all_or_nothing, check_concurrent, read_file, run_command, write_file,
 }
+import sim
 import system
 
 const greet = "# Greets.\n$ greet\n| Hello\n| took * ms\n$ version\n| 1\n"
@@ -512,4 +513,46 @@ test "the report names the run that disagrees, and the next test is updated" wit
     expect run_command("a.t run1 run2 run3") == three_run_result()
     expect read_file("a.t") == count_and_greet.replace("hi", "hello")
   })
+}
+
+// io.update makes this many file operations after its last look at the file, of which the last is
+// the rename. As its docs say, another program's change in that instant is lost.
+const operations_after_last_look = 5
+
+// A comment is added before each of the update's file operations in turn.
+test "if the file changes during an update, the change is kept and every run counts"
+    with scenarios {
+  with_three_runs(() => {
+    updated = count_and_greet.replace("hi", "hello")
+    var operation = 0, rename = 0, lost_at = List<Int>()
+    loop {
+      operation += 1
+      write_file("a.t", count_and_greet)
+      (outcome, seen) = sim.pause_at_file_operation(
+        operation,
+        1m,
+        () => run_command("a.t run1 run2 run3"),
+        _ => add_comment("a.t"),
+      )
+      if seen is none { break }
+      if seen == count_and_greet { rename = operation }
+
+      expect outcome == three_run_result()
+      if read_file("a.t") == updated {
+        lost_at.push(operation)
+      } else {
+        expect read_file("a.t") == updated + "# new\n"
+      }
+    }
+
+    expect rename > operations_after_last_look
+    expect lost_at.all(at => rename - operations_after_last_look < at <= rename)
+  })
+}
+
+// Returns what the file held before.
+fn add_comment(path: Str) -> Text {
+  contents = read_file(path) else panic("the file is never missing")
+  write_file(path, contents + "# new\n")
+  contents
 }

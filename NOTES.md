@@ -5,18 +5,6 @@
   such lines "don't count" as ones that can be left unchecked, but any line of the new expectation
   other than a `...` can match. So against `a`, `b`, `ok`, `x`, the test `ok`, `a`, `b`, `...`, `*`
   loses its `ok`. The other reading would leave that test alone.
-- **Should a `*` in a reworded line ever cover a varying word on a guess?** The runs can't show
-  whether that word is the old value. Today it's refused if it could be a lost fixed word, and
-  README.md gives the two guesses that remain. Allowing a `*` only beside its old neighbor would
-  remove one, but would refuse `Running with pid *` against `Started as process 12`.
-- **What if lines that fail together between two `...` have replacements in another order?** They
-  can't all be placed, and going by position would swap one check for another. So the test is left
-  alone, and the report quotes the first of them.
-- **Should a failing line beside one `...` be left alone when no printed line stands out?** An
-  earlier ticket kept such lines as they were. So it only stops at a replacement that it would have
-  passed, and README.md gives the limits that remain. The worst is that `PASS sort` can become
-  `PASS eval` though `FAIL sort` was printed, even between two `...` if a line beside it matches.
-  The rule for a line between two `...` would stop that, but would leave more tests to edit by hand.
 
 ## Rules that must always hold
 1. An updated expectation matches every supplied run of its test, however many there are.
@@ -54,6 +42,8 @@
   same replacement, the one that's more like it gets it.
 - If that replacement stands out in only some runs, the report says that the runs disagree, unless
   they all printed it.
+- If lines that fail together between two `...` have replacements in another order, the test is left
+  alone, and the report quotes the first of them.
 - "Nothing like it was printed" means nothing like the quoted line, anywhere in any run.
 - A `*` is dropped if its word doesn't vary and nothing around it shows where it belongs.
 - A `*` isn't carried to a word that varies, if the line has lost a fixed word of that kind. Those

@@ -117,6 +117,8 @@ pub fn decide(expected: [Expected], runs: [Output]) -> Outcome {
   proof {
     if every line in expected { expectation.is_plain(line) } {
       prove not lines.has(:gap)
+
+      // No wildcard was invented, so the new lines are plain too.
       prove every line in lines { expectation.is_plain(line) }
       prove every run in runs { run == runs[0] } by {
         expectation.plain_lines_fit_one_output(lines, run, runs[0], 0)

@@ -1,18 +1,16 @@
 # Notes
 
 ## Open questions
-- **Should a line of nothing but `*` count as still checking a line that has moved?** Today it does:
-  such lines "don't count" as ones that can be left unchecked, but any line of the new expectation
-  other than a `...` can match. So against `a`, `b`, `ok`, `x`, the test `ok`, `a`, `b`, `...`, `*`
-  loses its `ok`. The other reading would leave that test alone.
+None.
 
 ## Rules that must always hold
 1. An updated expectation matches every supplied run of its test, however many there are.
-2. If my runs disagree outside the wildcards, the test is left alone and I'm told. No wildcard is
-   invented to cover the difference.
+2. If my runs disagree outside the wildcards, even within one word, the test is left alone and I'm
+   told. No wildcard is invented to cover the difference.
 3. My passing tests, commands and comments stay the same byte for byte.
 4. Only the lines that fail are replaced, and my wildcards stay where they still match.
-5. Output is never mistaken for a wildcard: a line that's written for me matches just that text.
+5. Output is never mistaken for a wildcard, even right beside one: text that's written for me
+   matches just that text.
 6. An update never leaves me with a test that passes whatever is printed.
 7. A test file is never left half written, and a dry run writes nothing.
 8. A check that stands alone between two `...` is never moved to a line that shares with it only
@@ -20,6 +18,8 @@
 9. A test that's left alone stays the same byte for byte.
 10. An update never leaves only a `...` to match a line that I checked for and that every run still
     prints. README.md says which lines count.
+11. An update never widens an inner `*`: it keeps the byte or word edge that it had on each side, or
+    it's dropped. A lone `*` never becomes an inner one.
 
 ## Other rules
 - Tests are found in a recording by their command. A repeated command is paired in order. If any
@@ -53,6 +53,12 @@
   many of that line's words.
 - A `*` can still stay in its own place, or beside its old neighbor. But if some run prints the lost
   word itself there, the neighbor is only enough for a number or a path.
+- A word with an inner `*` that isn't kept by README.md's first rule counts as a lone `*` in the
+  three rules above. Whether the line is like its replacement is still judged by all of its text.
+- A word with an inner `*` matches another word of its own line if it matches all that the other
+  one does. So neither word of `id=* id=*` is kept by the first rule.
+- Only an inner `*` that would otherwise keep its place can overlap or touch another.
+- A word that's kept as written is still spelled as new text would be, so `\x41*` becomes `A*`.
 - A line with a `*` and some text of its own follows its output to a new position. A comment above
   it stays where it was. It never takes the replacement for a failing line between two `...`.
   It's spelled as a new line would be. If a `...` covers its new position, it doesn't move there,

@@ -17,11 +17,11 @@ pub fn Expected.pieces(self) -> [Piece] {
 }
 
 pub fn star_count(lines: [Expected]) -> Int {
-  lines.sum(line => line.pieces().count(piece => piece is :any_word))
+  lines.sum(line => line.pieces().count(piece => piece is :star))
 }
 
 pub spec fn is_plain(expected: Expected) -> Bool {
-  expected is :line(pieces) and not pieces.has(:any_word)
+  expected is :line(pieces) and not pieces.has(:star)
 }
 
 pub fn Expected.spell(self) -> List<u8> {

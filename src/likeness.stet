@@ -15,7 +15,7 @@ pub type Sketch { bits: [u64; 8], size: Size, pub readonly wildcards: Size }
 
 pub fn sketch(pieces: [Piece]) -> Sketch {
   var bits = [u64(0); 8]
-  for word in pieces.split_where(piece => piece is :any_word or piece.is_blank()) {
+  for word in pieces.split_where(piece => piece is :star or piece.is_blank()) {
     if word.is_empty() { continue }
     var previous: u8 = ' '
     for piece in word {
@@ -31,7 +31,7 @@ pub fn sketch(pieces: [Piece]) -> Sketch {
   Sketch {
     bits,
     size: bits.sum(word => word.count_ones()),
-    wildcards: pieces.count(piece => piece is :any_word),
+    wildcards: pieces.count(piece => piece is :star),
   }
 }
 

@@ -211,4 +211,4 @@ pub fn moved_lines(expected: [Expected], output: [List<u8>], paired: Pairing) ->
 }
 
 // A line of nothing but wildcards would match lines that have nothing to do with it.
-fn can_move(pieces: [Piece]) -> Bool { pieces.has(:any_word) and pattern.has_text(pieces) }
+fn can_move(pieces: [Piece]) -> Bool { pieces.has(:star) and pattern.has_text(pieces) }

@@ -1,7 +1,7 @@
 // One expected line: text in which `*` stands for a word. Everything works on bytes, since a
 // program's output needn't be UTF-8.
 
-pub type Piece = byte(u8) | any_word
+pub type Piece = byte(u8) | star
 pub type Pattern = List<Piece>
 
 pub table Mistake | message: Str {
@@ -63,7 +63,7 @@ spec fn spelled_piece(text: [u8]) -> Piece {
     1 if text[0] != '*' => :byte(text[0])
     2 => :byte(text[1])
     4 => :byte(u8(digit_of(text[2]) * 16 + digit_of(text[3])))
-    else => :any_word
+    else => :star
   }
 }
 
@@ -123,7 +123,7 @@ fn first_piece(text: [u8]) -> (Piece, Size)? {
       (:byte(u8((try high.to_digit(16)) * 16 + (try low.to_digit(16)))), 4)
     ['\\', byte, ..] if byte is '\\' | '*' | '.' => (:byte(byte), 2)
     ['\\', ..] | [] => none
-    ['*', ..] => (:any_word, 1)
+    ['*', ..] => (:star, 1)
     [byte, ..] => (:byte(byte), 1)
   }
 }
@@ -154,7 +154,7 @@ pub spec fn fits(pattern: [Piece], next: Int, line: [u8], at: Int) -> Bool {
   if not (0 <= next < pattern.size) { return at == line.size }
   match pattern[next] {
     :byte(byte) => line.get(at) == byte and fits(pattern, next + 1, line, at + 1)
-    :any_word => word_end(line, at) > at and fits(pattern, next + 1, line, word_end(line, at))
+    :star => word_end(line, at) > at and fits(pattern, next + 1, line, word_end(line, at))
   }
 }
 
@@ -172,7 +172,7 @@ pub fn matches(pattern: [Piece], line: [u8]) -> Bool {
         if line[at] != byte { return false }
         at += 1
       }
-      :any_word => {
+      :star => {
         if is_blank(line[at]) { return false }
         at = skip_word(line, at)
       }
@@ -184,7 +184,7 @@ pub fn matches(pattern: [Piece], line: [u8]) -> Bool {
 
 // Returns the pattern that matches this line and no other.
 pub fn exactly(line: [u8]) -> Pattern {
-  claim fits(result, 0, line, 0) and stars_are_words(result) and not result.has(:any_word)
+  claim fits(result, 0, line, 0) and stars_are_words(result) and not result.has(:star)
 
   pieces = line.map(byte => Piece.byte(byte))
   proof plain_pieces_fit(pieces, line, line, 0)
@@ -208,7 +208,7 @@ proof fn plain_pieces_fit(pattern: [Piece], line: [u8], other: [u8], at: Int) {
 }
 
 pub proof fn plain_pieces_fit_one_line(pattern: [Piece], line: [u8], other: [u8], at: Int) {
-  require 0 <= at <= pattern.size, not pattern.has(:any_word)
+  require 0 <= at <= pattern.size, not pattern.has(:star)
   require fits(pattern, at, line, at), fits(pattern, at, other, at)
   claim line.size == other.size and every i in at..line.size { line[i] == other[i] }
   decreases pattern.size - at
@@ -218,7 +218,7 @@ pub proof fn plain_pieces_fit_one_line(pattern: [Piece], line: [u8], other: [u8]
 
 pub proof fn plain_pieces_are_exact(pattern: [Piece], line: [u8], at: Int) {
   require 0 <= at <= pattern.size
-  claim if not pattern.has(:any_word) and fits(pattern, at, line, at) {
+  claim if not pattern.has(:star) and fits(pattern, at, line, at) {
     line.size == pattern.size and every i in at..line.size { pattern[i] == :byte(line[i]) }
   }
 
@@ -230,24 +230,24 @@ pub proof fn plain_pieces_are_exact(pattern: [Piece], line: [u8], at: Int) {
 // Returns the pattern for a line, with a wildcard for each word that `is_wild` marks.
 pub fn with_wildcards(line: [u8], is_wild: [Bool]) -> Pattern {
   claim fits(result, 0, line, 0) and stars_are_words(result)
-  claim result.count_of(:any_word) <= is_wild.count_of(true)
+  claim result.count_of(:star) <= is_wild.count_of(true)
 
   var pieces = Pattern(), words = 0, at = 0
   while at < line.size {
     invariant 0 <= at <= line.size and matched_size(pieces, line) == at
     invariant 0 <= words <= is_wild.size
-      and pieces.count_of(:any_word) == is_wild[..words].count_of(true)
+      and pieces.count_of(:star) == is_wild[..words].count_of(true)
 
     // This is why a wildcard only has blanks beside it.
     invariant match pieces.last() {
       none => at == 0
       some(:byte(byte)) => at > 0 and line[at - 1] == byte
-      some(:any_word) => at == line.size or is_blank(line[at])
+      some(:star) => at == line.size or is_blank(line[at])
     }
 
     starts_word = not is_blank(line[at]) and (at == 0 or is_blank(line[at - 1]))
     if starts_word and is_wild[words] {
-      pieces.push(:any_word)
+      pieces.push(:star)
       at = skip_word(line, at)
     } else {
       pieces.push(:byte(line[at]))
@@ -268,7 +268,7 @@ spec fn matched_size(pieces: [Piece], line: [u8]) -> Int {
   if at < 0 { return -1 }
   match last {
     :byte(byte) => if line.get(at) == byte { at + 1 } else { -1 }
-    :any_word => if word_end(line, at) > at { word_end(line, at) } else { -1 }
+    :star => if word_end(line, at) > at { word_end(line, at) } else { -1 }
   }
 }
 

@@ -34,9 +34,9 @@ fn Word.may_replace(self, fixed: Set<Kind>) -> Bool {
 // lines beside the failing one that nothing replaces.
 pub fn reword(failing: [Piece], line: [u8], counterparts: [[u8]], gone: [[Piece]]) -> Pattern {
   claim pattern.fits(result, 0, line, 0) and pattern.stars_are_words(result)
-  claim if not failing.has(:any_word) { not result.has(:any_word) }
+  claim if not failing.has(:star) { not result.has(:star) }
 
-  if not failing.has(:any_word) { return pattern.exactly(line) }
+  if not failing.has(:star) { return pattern.exactly(line) }
 
   others = counterparts.map(other => words_of(other))
   var words = List<Word>()
@@ -59,7 +59,7 @@ fn old_words_of(pieces: [Piece]) -> List<[Piece]> {
   pieces.split_where(piece => piece.is_blank()).filter(word => not word.is_empty())
 }
 
-fn is_wildcard(word: [Piece]) -> Bool { word is [:any_word] }
+fn is_wildcard(word: [Piece]) -> Bool { word is [:star] }
 
 fn text_of(word: [Piece]) -> List<u8> {
   word.filter_map(piece => if piece is :byte(byte) { byte } else { none })

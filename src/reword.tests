@@ -75,5 +75,5 @@ test "the new line matches, and has no more wildcards than the old" (
   printed = lines.map(words => words.map(word => word.printed).join(" "))
   pieces = reword(failing, printed[0], [printed[1].bytes], [])
   expect pattern.matches(pieces, printed[0]) and pattern.parse(pattern.spell(pieces)) == pieces
-  expect pieces.count(piece => piece is :any_word) <= failing.count(piece => piece is :any_word)
+  expect pieces.count(piece => piece is :star) <= failing.count(piece => piece is :star)
 }

@@ -63,7 +63,7 @@ fn unchecked_output(removed: [Expected], updated: [Expected], output: [List<u8>]
 
   // An update may write out any number of plain lines, so those are looked up.
   written = Set.of(updated)
-  starred = updated.filter(line => line.pieces().has(:any_word))
+  starred = updated.filter(line => line.pieces().has(:star))
   left_to_gaps(updated, output).filter(printed => {
     proof {
       prove every line in updated {

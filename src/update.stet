@@ -135,10 +135,10 @@ spec fn has_source(entry: Entry, expected: [Expected], output: [List<u8>]) -> Bo
   :line(pieces) = entry.expected else return true
   had_star = entry.place is some(place)
     and expected.get(place) is some(:line(failing))
-    and failing.has(:any_word)
+    and failing.has(:star)
   expected.has(entry.expected)
     or (pattern.stars_are_words(pieces)
-      and (had_star or not pieces.has(:any_word))
+      and (had_star or not pieces.has(:star))
       and any line in output { pattern.fits(pieces, 0, line, 0) })
 }
 

@@ -171,7 +171,7 @@ test "a line that's beside a match or a single gap needs no term of its own" {
 }
 
 fn wildcard_count(lines: [Expected]) -> Int {
-  lines.sum(line => if line is :line(pieces) { pieces.count(each => each is :any_word) } else { 0 })
+  lines.sum(line => if line is :line(pieces) { pieces.count(each => each is :star) } else { 0 })
 }
 
 // The runs are one output with a few lines changed, so that they often agree.

@@ -556,3 +556,41 @@ fn add_comment(path: Str) -> Text {
   write_file(path, contents + "# new\n")
   contents
 }
+
+// Each test is a command, its one expected line, and the line that each of two runs prints.
+fn with_lines(tests: [(Str, Str, Str, Str)], scene: fn()) {
+  with_listing(
+    tests.map(((command, expected, _, _)) => "$ {command}\n| {expected}\n").join(""),
+    tests.map(((command, _, first, _)) => "$ {command}\n> {first}\n").join(""),
+    tests.map(((command, _, _, second)) => "$ {command}\n> {second}\n").join(""),
+    scene,
+  )
+}
+
+test "a * matches part of a word" with scenarios {
+  many = "a".repeat(200)
+  hard = "...\n| {"*a".repeat(29)}*b\n| ..."
+  tests: List<(Str, Str, Str, Str)> = [
+    ("start", "pid=* up in *ms", "pid=412 up in 3ms", "pid=9 up in 0.5ms"),
+    ("save", "/tmp/*/out.txt", "/tmp/x7/out.txt", "/tmp/a/b/out.txt"),
+    ("logs", "*.log [*:*]", "a.log.log [12:03]", "b.log [1:2:3]"),
+    ("bold", `\**\*`, "*new*", "***"),
+  ]
+  first = "{many}\n> {"a".repeat(61)}b"
+  second = "{many}\n> {many}b"
+  with_lines(tests + [("hard", hard[..], first[..], second[..])], () => {
+    expect run_command("a.t run1 run2")
+      == CommandResult { stdout: "0 updated, 5 already passing, 0 left alone\n" }
+  })
+}
+
+test "** is an error" with scenarios {
+  run = "$ start\n> pid=4\n> **done**\n"
+  with_listing("$ start\n| pid=*\n| **done**\n", run, run, () => {
+    expect run_command("a.t run1") == CommandResult {
+      exit_code: 2,
+      stdout: "0 updated, 0 already passing, 0 left alone\n",
+      stderr: "update-expected: a.t:3: ** isn't a wildcard, so write * for one, or \\* for a star\n",
+    }
+  })
+}

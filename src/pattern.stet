@@ -1,12 +1,12 @@
-// One expected line: text in which `*` stands for a word. Everything works on bytes, since a
-// program's output needn't be UTF-8.
+// One expected line: text in which `*` stands for a word, or for part of one. Everything works on
+// bytes, since a program's output needn't be UTF-8.
 
 pub type Piece = byte(u8) | star
 pub type Pattern = List<Piece>
 
 pub table Mistake | message: Str {
   bad_escape      | `a backslash must begin \\, \*, \. or \x and two hex digits`
-  star_in_word    | `* stands for a whole word, so write \* for a star`
+  double_star     | `** isn't a wildcard, so write * for one, or \* for a star`
 }
 
 // Blanks are what separates words.
@@ -19,26 +19,27 @@ pub fn has_text(pattern: [Piece]) -> Bool {
   pattern.any(piece => piece is :byte(_) and not piece.is_blank())
 }
 
-// No wildcard has anything but a blank beside it.
-pub spec fn stars_are_words(pattern: [Piece]) -> Bool {
-  every at in 1..pattern.size { may_adjoin(pattern[at - 1], pattern[at]) }
+// Leaves out the wildcards.
+pub fn text_of(pattern: [Piece]) -> List<u8> {
+  pattern.filter_map(piece => if piece is :byte(byte) { byte } else { none })
 }
 
-fn may_adjoin(first: Piece, second: Piece) -> Bool {
-  first.is_blank() or second.is_blank() or (first is :byte(_) and second is :byte(_))
+// There's no `**`.
+pub spec fn stars_are_apart(pattern: [Piece]) -> Bool {
+  every at in 1..pattern.size { pattern[at - 1] is :byte(_) or pattern[at] is :byte(_) }
 }
 
 // Reads a pattern as it's written in a test file.
 pub fn parse(text: [u8]) -> Pattern {
   claim if succeeds {
-    is_readable(text) and result == pieces_in(text) and stars_are_words(result)
+    is_readable(text) and result == pieces_in(text) and stars_are_apart(result)
   }
 
-  claim if is_readable(text) and stars_are_words(pieces_in(text)) { succeeds }
+  claim if is_readable(text) and stars_are_apart(pieces_in(text)) { succeeds }
 
   pattern = decode(text) else fail Mistake.bad_escape
   for at in 1..pattern.size {
-    if not may_adjoin(pattern[at - 1], pattern[at]) { fail Mistake.star_in_word }
+    if pattern[at - 1] is :star and pattern[at] is :star { fail Mistake.double_star }
   }
 
   pattern
@@ -154,7 +155,7 @@ pub spec fn fits(pattern: [Piece], next: Int, line: [u8], at: Int) -> Bool {
   if not (0 <= next < pattern.size) { return at == line.size }
   match pattern[next] {
     :byte(byte) => line.get(at) == byte and fits(pattern, next + 1, line, at + 1)
-    :star => word_end(line, at) > at and fits(pattern, next + 1, line, word_end(line, at))
+    :star => any end in at + 1..=word_end(line, at) { fits(pattern, next + 1, line, end) }
   }
 }
 
@@ -172,19 +173,36 @@ pub fn matches(pattern: [Piece], line: [u8]) -> Bool {
         if line[at] != byte { return false }
         at += 1
       }
-      :star => {
-        if is_blank(line[at]) { return false }
-        at = skip_word(line, at)
-      }
+      :star => at = star_end(pattern, next, line, at) else return false
     }
   }
 
   at == line.size
 }
 
+// Returns the one place where it's worth trying to end the star at `next`, if it begins at `at`.
+// So nothing is ever tried again, and matching takes linear time.
+fn star_end(pattern: [Piece], next: Size, line: [u8], at: Size) -> Size? {
+  require at < line.size
+
+  var stop = next + 1
+  while stop < pattern.size and pattern[stop] is :byte(byte) and not is_blank(byte) { stop += 1 }
+  text = pattern[next + 1..stop]
+
+  // A word's last star leaves just enough room for the text after it.
+  if stop == pattern.size or pattern[stop] is :byte(_) {
+    end = skip_word(line, at) - text.size
+    return if end > at { end } else { none }
+  }
+
+  // Any other takes as little as it can, since the next star can take whatever it leaves.
+  end = at + 1 + (try line[at + 1..].find_bytes(text_of(text)))
+  if line[at..end].any(byte => is_blank(byte)) { none } else { end }
+}
+
 // Returns the pattern that matches this line and no other.
 pub fn exactly(line: [u8]) -> Pattern {
-  claim fits(result, 0, line, 0) and stars_are_words(result) and not result.has(:star)
+  claim fits(result, 0, line, 0) and stars_are_apart(result) and not result.has(:star)
 
   pieces = line.map(byte => Piece.byte(byte))
   proof plain_pieces_fit(pieces, line, line, 0)
@@ -229,7 +247,7 @@ pub proof fn plain_pieces_are_exact(pattern: [Piece], line: [u8], at: Int) {
 
 // Returns the pattern for a line, with a wildcard for each word that `is_wild` marks.
 pub fn with_wildcards(line: [u8], is_wild: [Bool]) -> Pattern {
-  claim fits(result, 0, line, 0) and stars_are_words(result)
+  claim fits(result, 0, line, 0) and stars_are_apart(result)
   claim result.count_of(:star) <= is_wild.count_of(true)
 
   var pieces = Pattern(), words = 0, at = 0

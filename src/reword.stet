@@ -2,7 +2,7 @@
 // `took * ms` can become `done in * ms`. It never makes more wildcards than there were.
 import ./align
 import ./likeness
-import ./pattern { Pattern, Piece }
+import ./pattern { Pattern, Piece, text_of }
 
 // What draws a wildcard to one word and not another. Both are less than an insertion costs, so a
 // wildcard isn't pulled out of a run of words that line up one for one.
@@ -33,7 +33,7 @@ fn Word.may_replace(self, fixed: Set<Kind>) -> Bool {
 // `counterparts` has the lines that take the same place in all the runs. `gone` has the expected
 // lines beside the failing one that nothing replaces.
 pub fn reword(failing: [Piece], line: [u8], counterparts: [[u8]], gone: [[Piece]]) -> Pattern {
-  claim pattern.fits(result, 0, line, 0) and pattern.stars_are_words(result)
+  claim pattern.fits(result, 0, line, 0) and pattern.stars_are_apart(result)
   claim if not failing.has(:star) { not result.has(:star) }
 
   if not failing.has(:star) { return pattern.exactly(line) }
@@ -60,10 +60,6 @@ fn old_words_of(pieces: [Piece]) -> List<[Piece]> {
 }
 
 fn is_wildcard(word: [Piece]) -> Bool { word is [:star] }
-
-fn text_of(word: [Piece]) -> List<u8> {
-  word.filter_map(piece => if piece is :byte(byte) { byte } else { none })
-}
 
 // A word is still the same word with another case, or other punctuation around it.
 fn bare(text: [u8]) -> List<u8> { text.trim_chars(punctuation).lower_ascii() }

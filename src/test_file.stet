@@ -69,7 +69,7 @@ pub table Ending | text: Str {
 pub fn written_line(expected: Expected, ending: Ending) -> List<u8> {
   // They're one line, which reads back as the expected line that was meant.
   claim result.find('\n') == result.size - 1
-  claim if pattern.stars_are_words(expected.pieces()) {
+  claim if pattern.stars_are_apart(expected.pieces()) {
     read_line(result) is :expected(spelled) and expectation.parse(spelled) == expected
   }
 

@@ -13,7 +13,7 @@ test "a file from Windows reads the same" {
 
 test "a mistake is reported with its line" {
   expect parse("# top\n| x\n") fails syntax.Error { line_number: 2, .. }
-  expect parse("$ a\n{each("x", "|x", "$b", " | x", "| 1*", `| \q`)}\n") fails syntax.Error {
+  expect parse("$ a\n{each("x", "|x", "$b", " | x", "| 1**", `| \q`)}\n") fails syntax.Error {
     line_number: 2,
     ..,
   }

@@ -137,7 +137,7 @@ spec fn has_source(entry: Entry, expected: [Expected], output: [List<u8>]) -> Bo
     and expected.get(place) is some(:line(failing))
     and failing.has(:star)
   expected.has(entry.expected)
-    or (pattern.stars_are_words(pieces)
+    or (pattern.stars_are_apart(pieces)
       and (had_star or not pieces.has(:star))
       and any line in output { pattern.fits(pieces, 0, line, 0) })
 }

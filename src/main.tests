@@ -594,3 +594,90 @@ test "** is an error" with scenarios {
     }
   })
 }
+
+test "a word with an inner * is kept where it still matches" with scenarios {
+  tests: List<(Str, Str, Str, Str)> = [
+    (
+      "read",
+      "cat: */a.toml: No such file",
+      "cat: /tmp/x7/a.toml: not found",
+      "cat: /tmp/k2/a.toml: not found",
+    ),
+    (
+      "serve",
+      "* level=info pid=* started",
+      "12:00:01 pid=412 level=info running",
+      "12:00:09 pid=9 level=info running",
+    ),
+    ("quick", "ok (*s)", "PASS (0.00s)", "PASS (0.00s)"),
+    ("crash", "done in *s", "found errors", "found errors"),
+    ("empty", "owner id=*", "owner id=", "owner id="),
+    ("lone", "took * ms", "took 12ms", "took 13ms"),
+  ]
+  with_lines(tests, () => {
+    stdout = """
+      --- a.t
+      +++ a.t
+      @@ -1,12 +1,12 @@
+       $ read
+      -| cat: */a.toml: No such file
+      +| cat: */a.toml: not found
+       $ serve
+      -| * level=info pid=* started
+      +| * pid=* level=info running
+       $ quick
+      -| ok (*s)
+      +| PASS (*s)
+       $ crash
+      -| done in *s
+      +| found errors
+       $ empty
+      -| owner id=*
+      +| owner id=
+       $ lone
+      -| took * ms
+      +| took *
+      a.t:1: updated: $ read
+      a.t:3: updated: $ serve
+      a.t:5: updated: $ quick
+      a.t:7: updated: $ crash
+      a.t:9: updated: $ empty
+      a.t:11: updated: $ lone
+      6 updated, 0 already passing, 0 left alone (dry run: nothing was saved)
+
+      """
+    expect run_command("--dry-run a.t run1 run2") == CommandResult { stdout }
+  })
+}
+
+test "a line with an inner * is found in a listing, and isn't lost if it has moved" with scenarios {
+  build = "$ build\n> fetch\n> link\n"
+  with_listing(
+    listing_test(["test sort ok (*ms)"]) + "$ build\n| took *ms\n| fetch\n| link\n| ...\n",
+    listing_run(["test parse ok (3ms)", "test sort FAILED (7ms)", "test export ok (4ms)"])
+      + "{build}> took 3ms\n",
+    listing_run(["test export ok (5ms)", "test parse ok (2ms)", "test sort FAILED (9ms)"])
+      + "{build}> took 4ms\n",
+    () => {
+      stdout = """
+        --- a.t
+        +++ a.t
+        @@ -1,6 +1,6 @@
+         $ check
+         | ...
+        -| test sort ok (*ms)
+        +| test sort FAILED (*ms)
+         | ...
+         $ build
+         | took *ms
+        a.t:1: updated: $ check
+        a.t:5: left alone: $ build
+          this line has moved to where only ... would cover it, so edit it by hand
+          | took *ms
+        1 updated, 0 already passing, 1 left alone (dry run: nothing was saved)
+
+        """
+      expect run_command("--dry-run a.t run1 run2") == CommandResult { exit_code: 1, stdout }
+    },
+  )
+}

@@ -20,7 +20,7 @@ pub fn has_text(pattern: [Piece]) -> Bool {
 }
 
 // Leaves out the wildcards.
-pub fn text_of(pattern: [Piece]) -> List<u8> {
+fn text_of(pattern: [Piece]) -> List<u8> {
   pattern.filter_map(piece => if piece is :byte(byte) { byte } else { none })
 }
 
@@ -138,7 +138,7 @@ spec fn word_end(line: [u8], at: Int) -> Int {
   if 0 <= at < line.size and line[at] is not ' ' | '\t' { word_end(line, at + 1) } else { at }
 }
 
-fn skip_word(line: [u8], start: Size) -> Size {
+pub fn skip_word(line: [u8], start: Size) -> Size {
   require start <= line.size
   claim result == word_end(line, start)
 
@@ -243,59 +243,6 @@ pub proof fn plain_pieces_are_exact(pattern: [Piece], line: [u8], at: Int) {
   decreases pattern.size - at
 
   if at < pattern.size { plain_pieces_are_exact(pattern, line, at + 1) }
-}
-
-// Returns the pattern for a line, with a wildcard for each word that `is_wild` marks.
-pub fn with_wildcards(line: [u8], is_wild: [Bool]) -> Pattern {
-  claim fits(result, 0, line, 0) and stars_are_apart(result)
-  claim result.count_of(:star) <= is_wild.count_of(true)
-
-  var pieces = Pattern(), words = 0, at = 0
-  while at < line.size {
-    invariant 0 <= at <= line.size and matched_size(pieces, line) == at
-    invariant 0 <= words <= is_wild.size
-      and pieces.count_of(:star) == is_wild[..words].count_of(true)
-
-    // This is why a wildcard only has blanks beside it.
-    invariant match pieces.last() {
-      none => at == 0
-      some(:byte(byte)) => at > 0 and line[at - 1] == byte
-      some(:star) => at == line.size or is_blank(line[at])
-    }
-
-    starts_word = not is_blank(line[at]) and (at == 0 or is_blank(line[at - 1]))
-    if starts_word and is_wild[words] {
-      pieces.push(:star)
-      at = skip_word(line, at)
-    } else {
-      pieces.push(:byte(line[at]))
-      at += 1
-    }
-
-    if starts_word { words += 1 }
-  }
-
-  proof rest_decides(pieces, pieces.size, line)
-  pieces
-}
-
-// How much of the line's start the pieces match, or -1 if they don't.
-spec fn matched_size(pieces: [Piece], line: [u8]) -> Int {
-  last = pieces.last() else return 0
-  at = matched_size(pieces[..pieces.size - 1], line)
-  if at < 0 { return -1 }
-  match last {
-    :byte(byte) => if line.get(at) == byte { at + 1 } else { -1 }
-    :star => if word_end(line, at) > at { word_end(line, at) } else { -1 }
-  }
-}
-
-proof fn rest_decides(pattern: [Piece], next: Int, line: [u8]) {
-  require 0 <= next <= pattern.size, matched_size(pattern[..next], line) >= 0
-  claim fits(pattern, 0, line, 0) == fits(pattern, next, line, matched_size(pattern[..next], line))
-  decreases next
-
-  if next > 0 { rest_decides(pattern, next - 1, line) }
 }
 
 // Spells a pattern for a test file. Besides what would be read as a wildcard, it escapes what an

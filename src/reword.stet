@@ -1,8 +1,9 @@
 // Carries the wildcards of a failing line over to the line that replaces it, so that
 // `took * ms` can become `done in * ms`. It never makes more wildcards than there were.
 import ./align
+import ./inner
 import ./likeness
-import ./pattern { Pattern, Piece, text_of }
+import ./pattern { Pattern, Piece }
 
 // What draws a wildcard to one word and not another. Both are less than an insertion costs, so a
 // wildcard isn't pulled out of a run of words that line up one for one.
@@ -11,8 +12,11 @@ const value_bonus = 3
 
 const punctuation = ascii_set(`.,:;!?()[]"'`)
 
-// `in_runs` is what the runs have in its place.
-data Word { text: [u8], varies: Bool, in_runs: List<[u8]> }
+const lone_star: [Piece] = [:star]
+
+// `in_runs` is what the runs have in its place. `kept_from` is the old word with an inner star
+// that's kept for it, if there is one.
+data Word { text: [u8], varies: Bool, in_runs: List<[u8]>, kept_from: Size? }
 
 // Values, which are numbers and paths, are what wildcards usually stand for.
 type Kind = value | plain
@@ -38,17 +42,97 @@ pub fn reword(failing: [Piece], line: [u8], counterparts: [[u8]], gone: [[Piece]
 
   if not failing.has(:star) { return pattern.exactly(line) }
 
-  others = counterparts.map(other => words_of(other))
-  var words = List<Word>()
-  for at, text in words_of(line) {
-    varies = others.any(other => other.get(at) != text)
-    words.push(Word { text, varies, in_runs: others.filter_map(other => other.get(at)) })
+  old_words = old_words_of(failing)
+  sources =
+    find_sources(old_words, words_of(line), counterparts, gone, likeness.is_alike(failing, line))
+  with_wildcards(line, sources.map(source => if source is some(i) { old_words[i] } else { [] }))
+}
+
+// Returns the pattern for a line. `carried` has the old word that goes to each of its words, or an
+// empty one.
+fn with_wildcards(line: [u8], carried: [[Piece]]) -> Pattern {
+  var pieces = Pattern(), words = 0, at = 0
+  while at < line.size {
+    if pattern.is_blank(line[at]) {
+      pieces.push(:byte(line[at]))
+      at += 1
+    } else {
+      end = pattern.skip_word(line, at)
+      pieces.append(inner.carry(carried[words], line[at..end]))
+      words += 1
+      at = end
+    }
   }
 
-  old_words = old_words_of(failing)
-  rivals = rival_kinds(old_words, gone, words)
-  is_wild = place_wildcards(old_words, words, rivals, likeness.is_alike(failing, line))
-  pattern.with_wildcards(line, is_wild)
+  pieces
+}
+
+// For each printed word, returns the old word whose wildcards go to it.
+fn find_sources(
+  written: [[Piece]],
+  printed: [[u8]],
+  counterparts: [[u8]],
+  gone: [[Piece]],
+  is_alike: Bool,
+) -> List<Size?> {
+  // A word that's kept counts as a fixed word, which every run prints as its stand-in.
+  kept = inner.kept_words(written, printed)
+  stand_ins = Map.of_pairs(kept.map((j, i) => (j, inner.stand_in(written[i]))))
+  others = counterparts.map(other => words_of(other))
+  var words = List<Word>()
+  for j, text in printed {
+    words.push(Word {
+      text: if stand_ins.get(j) is some(stand_in) { stand_in } else { text },
+      varies: not kept.has(j) and others.any(other => other.get(j) != text),
+      in_runs: others.filter_map(other => other.get(j)),
+      kept_from: kept.get(j),
+    })
+  }
+
+  fixed = Set.of(stand_ins.values())
+  old_words = as_whole_words(written, fixed)
+  gone_words = gone.map(pieces => as_whole_words(old_words_of(pieces), fixed))
+  pairs = pair_words(old_words, words)
+  rivals = rival_kinds(old_words, gone_words, words)
+  sources_of(old_words, words, pairs, place_wildcards(old_words, words, pairs, rivals, is_alike))
+}
+
+// A word with an inner star is placed as a lone star would be, unless it counts as fixed.
+fn as_whole_words(written: [[Piece]], fixed: Set<List<u8>>) -> List<[Piece]> {
+  written.map(word => {
+    if inner.has_inner_star(word) and not fixed.has(inner.stand_in(word)) {
+      lone_star
+    } else {
+      word
+    }
+  })
+}
+
+// A wild word has the wildcard that it's paired with. The rest take the spare ones, in order.
+fn sources_of(
+  old_words: [[Piece]],
+  words: [Word],
+  pairs: [(Size, Size)],
+  is_wild: [Bool],
+) -> List<Size?> {
+  var sources = words.map(word => word.kept_from)
+  var is_spare = old_words.map(word => is_wildcard(word))
+  for (i, j) in pairs {
+    if is_wild[j] and is_spare[i] {
+      sources[j] = i
+      is_spare[i] = false
+    }
+  }
+
+  var next = 0
+  for j, wild in is_wild {
+    if not wild or sources[j] is not none { continue }
+    while not is_spare[next] { next += 1 }
+    sources[j] = next
+    is_spare[next] = false
+  }
+
+  sources
 }
 
 fn words_of(line: [u8]) -> List<[u8]> {
@@ -74,10 +158,10 @@ fn is_kept(old_word: [Piece], word: Word) -> Bool {
 fn place_wildcards(
   old_words: [[Piece]],
   words: [Word],
+  pairs: [(Size, Size)],
   rivals: Set<Kind>,
   is_alike: Bool,
 ) -> List<Bool> {
-  pairs = pair_words(old_words, words)
   kept = pairs.filter(((i, j)) => is_kept(old_words[i], words[j]))
   is_related = is_alike or not kept.is_empty()
 
@@ -89,6 +173,8 @@ fn place_wildcards(
   var is_wild = List.filled(words.size, false), doubtful = List<Size>()
   for (i, j) in pairs.filter(((i, _)) => is_wildcard(old_words[i])) {
     word = words[j]
+    if word.kept_from is not none { continue }
+
     has_old_neighbor = kept.any(((k, l)) => (k - i).abs() == 1 and l - j == k - i)
     is_wild[j] = if not word.varies {
       has_old_neighbor or (is_related and word.looks_like_value())
@@ -123,7 +209,7 @@ fn place_wildcards(
 }
 
 fn fixed_words(old_words: [[Piece]]) -> List<List<u8>> {
-  old_words.filter(word => not is_wildcard(word)).map(word => bare(text_of(word)))
+  old_words.filter(word => not is_wildcard(word)).map(word => bare(inner.stand_in(word)))
 }
 
 fn steady_words(words: [Word]) -> List<List<u8>> {
@@ -140,7 +226,7 @@ fn exchanged_words(old_words: [[Piece]], words: [Word], pairs: [(Size, Size)]) -
   gained = Set.of(without(steady_words(words), fixed_words(old_words)))
   pairs.filter_map(((i, j)) => {
     if is_wildcard(old_words[i]) or words[j].varies { return none }
-    before = bare(text_of(old_words[i]))
+    before = bare(inner.stand_in(old_words[i]))
     after = bare(words[j].text)
     if gained.has(after) and kind_of(after) == kind_of(before) { before } else { none }
   })
@@ -162,11 +248,10 @@ fn without(texts: [List<u8>], others: [List<u8>]) -> List<List<u8>> {
 
 // The printed line may as well replace a line that has gone, if it has as many of that one's fixed
 // words. Returns the kinds of the words that such lines have lost.
-fn rival_kinds(old_words: [[Piece]], gone: [[Piece]], words: [Word]) -> Set<Kind> {
+fn rival_kinds(old_words: [[Piece]], gone: [List<[Piece]>], words: [Word]) -> Set<Kind> {
   shared = shared_count(old_words, words)
   var kinds = Set<Kind>()
-  for pieces in gone {
-    rival = old_words_of(pieces)
+  for rival in gone {
     if shared_count(rival, words) >= shared { kinds.add_all(kinds_of(lost_words(rival, words))) }
   }
 
@@ -178,7 +263,7 @@ fn shared_count(old_words: [[Piece]], words: [Word]) -> Int {
 }
 
 fn pair_words(old_words: [[Piece]], words: [Word]) -> List<(Size, Size)> {
-  was_value = old_words.map(word => kind_of(text_of(word)) == :value)
+  was_value = old_words.map(word => kind_of(inner.stand_in(word)) == :value)
   steps = align.align(List.filled(old_words.size, false), words.size, (i, j) => {
     if is_kept(old_words[i], words[j]) { return align.unchanged }
 

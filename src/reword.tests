@@ -59,10 +59,55 @@ test "a wildcard keeps a value that only happens to equal a fixed word" {
   expect reworded("0 bad, * slow", ["slow: 0 bad: 0", "slow: 1 bad: 0"]) == "slow: * bad: 0"
 }
 
+test "a word with an inner star is kept for the one word that it matches, wherever that is" {
+  expect reworded("pid=* up now", ["now up as pid=7"]) == "now up as pid=*"
+  expect reworded("user=* is in", ["Welcome back user=ann"]) == "Welcome back user=*"
+  expect reworded("0 bad *ms", ["3ms 1 bad", "4ms 2 bad"]) == "*ms 1 bad"
+  expect reworded("*ms pid=*", ["pid=1 2ms", "pid=3 4ms"]) == "pid=* *ms"
+}
+
+test "a word isn't kept for its match alone, if that could be chance" {
+  // The match has neither a digit nor one of its terms.
+  expect reworded("*s to go", ["found errors"]) == "found errors"
+
+  // It has two matches.
+  expect reworded("*ms or so", ["now between 1ms and 2ms"]) == "now between 1ms and 2ms"
+  expect reworded("n=* a b", ["a b n=1 n=2"]) == "a b n=1 n=2"
+
+  // It matches another word of its own line, whose check it mustn't take over.
+  expect reworded("*ms limit 5ms", ["limit 6ms", "limit 7ms"]) == "limit 6ms"
+  expect reworded(each("n=* n=* a b", "n=* n=*x a b"), ["a b n=1"]) == "a b n=1"
+  expect reworded(`\** *x a b`, ["a b *1"]) == `a b \**`
+}
+
+test "if two words want the same one, the leftmost gets it" {
+  expect reworded("t=* *ms", ["took t=3ms"]) == "took t=*"
+  expect reworded("*ms t=*", ["took t=3ms"]) == "took *ms"
+}
+
+test "for the other wildcards, a word that's kept is a fixed word that's still printed" {
+  expect reworded("pid=* * left", ["pid=4 ann quit", "pid=5 ann quit"]) == "pid=* * quit"
+  expect reworded("pid=* * left", ["pid=4 ann quit", "pid=5 bob quit"]) == "pid=* * quit"
+  expect reworded("* pid=*", ["pid=4", "pid=5"]) == "pid=*"
+  expect reworded("a * b c pid=*", ["a pid=4 b c", "a pid=5 b c"]) == "a pid=* b c"
+  expect reworded("* in *ms", ["3ms for 7", "4ms for 8"]) == "*ms for *"
+}
+
+test "any other word with an inner star goes where a lone star would" {
+  expect reworded("min *ms max *ms", ["from 1ms to 2ms", "from 3ms to 4ms"]) == "from *ms to *ms"
+  expect reworded("found *s here", ["found cats there"]) == "found *s there"
+  expect reworded("* by *s", ["cats ate 1", "dogs ate 2"]) == "* ate 1"
+  expect reworded("Hi *s", ["Hello dear cats", "Hello dear dogs"]) == "Hello dear *s"
+  expect reworded("*s were seen", ["were seen cats", "were seen dogs"]) == "were seen *s"
+  expect reworded("*s were seen OK", ["were seen passes", "were seen fails"]) == "were seen passes"
+}
+
 table SampleWord | expected: Str | printed: Str {
   plain          | "a"           | "a"
   wild           | "*"           | "1"
   star           | `\*`          | "*"
+  inner          | "n=*"         | "n=1"
+  two_inner      | "*:*s"        | "1:2:3"
   other          | "b"           | "c"
   blank          | ""            | "\t"
 }

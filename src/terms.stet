@@ -1,5 +1,5 @@
 // Tells the lines of a listing apart, by the terms that just one of them has. A term is a longest
-// run of letters, digits, underscores and bytes outside ASCII, ignoring ASCII case.
+// run of letters, digits, underscores and bytes outside ASCII, ignoring ASCII case. A `*` ends one.
 import ./pattern { Piece }
 
 // Which lines of an output have a term.
@@ -22,6 +22,11 @@ pub fn singled_out(patterns: [[Piece]], output: [List<u8>]) -> List<Set<Size>> {
   wanted.map(terms => {
     Set.of(terms.filter_map(term => if holders[term] is :only(at) { at } else { none }))
   })
+}
+
+pub fn shares_term(pieces: [Piece], text: [u8]) -> Bool {
+  wanted = Set.of(terms_of(pieces))
+  split_terms(text.lower_ascii()).any(term => wanted.has(term))
 }
 
 fn terms_of(pieces: [Piece]) -> List<List<u8>> {

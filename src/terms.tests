@@ -16,5 +16,6 @@ test "a term is a whole run of letters, digits, underscores and bytes outside AS
   expect lines_for("a/Sort.c", each("[SORT]", "merge-sort", "\tsort\r")) == [0]
   expect lines_for("sort", each("sorted", "sort2", "_sort", "sorté")) == []
   expect lines_for(`é * \* --`, "É * --") == []
+  expect lines_for("sort*ms", "sortms;ms;sort") == [1, 2]
   expect lines_for(`\xc3\xa9`, "é") == [0]
 }

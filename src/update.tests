@@ -38,6 +38,7 @@ test "a reworded line keeps its wildcard" {
 
 test "a line that has moved keeps its wildcard" {
   expect after("took * ms;a;b", ["a;b;took 1 ms", "a;b;took 2 ms"]) == "a;b;took * ms"
+  expect after("took *ms;a;b", ["a;b;took 1ms", "a;b;took 2ms"]) == "a;b;took *ms"
   expect after("took * ms;a;b;c", ["x;a;b;took 1 ms"]) == "x;a;b;took * ms"
   expect after("took * ms;a;b", ["a;b;took 1 ms;took 2 ms"]) == "a;b;took * ms;took 2 ms"
 }

@@ -37,5 +37,96 @@ fn only_match(word: [Piece], printed: [[u8]]) -> Size? {
 
 // Returns the pattern for the printed word that an old word goes to.
 pub fn carry(word: [Piece], text: [u8]) -> Pattern {
-  if pattern.matches(word, text) { word } else { pattern.exactly(text) }
+  if not word.has(:star) { return pattern.exactly(text) }
+  if pattern.matches(word, text) { word } else { with_stars(text, find_places(word, text)) }
+}
+
+// A stretch of a word, which isn't empty.
+data Span { start: Size, end: Size }
+
+fn Span.meets(self, other: Span) -> Bool { @start <= other.end and other.start <= @end }
+
+// Rule 3. Returns the places that the word's stars take in a text that it doesn't match.
+fn find_places(word: [Piece], text: [u8]) -> List<Span> {
+  written = Surroundings(terms.lowered(word))
+  printed = Surroundings(text.lower_ascii())
+  parts = stars_and_terms(word)
+  chosen = parts.filter(part => word[part.start] is :star).filter_map(star => {
+    places = places_between(word.get(star.start - 1), word.get(star.end), text)
+    scores = places.map(place => written.score(star, printed, place))
+    best = try scores.find_max_by(score => score)
+    is_tie = scores.count(score => score == scores[best]) > 1
+    has_rival = parts.any(part => {
+      part != star and written.score(part, printed, places[best]) >= scores[best]
+    })
+
+    if is_tie or has_rival { none } else { places[best] }
+  })
+
+  // A place always meets itself.
+  chosen.filter(place => chosen.count(other => place.meets(other)) == 1)
+}
+
+fn stars_and_terms(word: [Piece]) -> List<Span> {
+  var parts = List<Span>(), start = 0
+  for at, piece in word {
+    if piece is :byte(byte) and terms.is_in_term(byte) { continue }
+    if start < at { parts.push(Span { start, end: at }) }
+    if piece is :star { parts.push(Span { start: at, end: at + 1 }) }
+    start = at + 1
+  }
+
+  if start < word.size { parts.push(Span { start, end: word.size }) }
+  parts
+}
+
+// Returns each stretch of the text that has these sides, and neither of them within. A side of none
+// is the edge of the word.
+fn places_between(left: Piece?, right: Piece?, text: [u8]) -> List<Span> {
+  var places = List<Span>(), start = 0
+  for end in 0..=text.size {
+    here = piece_at(text, end)
+    if here is not none and here != left and here != right { continue }
+    if start < end and piece_at(text, start - 1) == left and here == right {
+      places.push(Span { start, end })
+    }
+
+    start = end + 1
+  }
+
+  places
+}
+
+fn piece_at(text: [u8], at: Int) -> Piece? { text.get(at).map(byte => Piece.byte(byte)) }
+
+// A word in lower case, which can be read outward in both directions from any part of it.
+type Surroundings { forward: List<u8>, backward: List<u8> }
+
+fn Surroundings.new(take text: List<u8>) -> Surroundings {
+  Surroundings { backward: text.reversed(), forward: text }
+}
+
+fn Surroundings.before(self, span: Span) -> [u8] { @backward[@backward.size - span.start..] }
+
+fn Surroundings.after(self, span: Span) -> [u8] { @forward[span.end..] }
+
+fn Surroundings.score(self, part: Span, printed: Surroundings, place: Span) -> Int {
+  terms.shared_start(@before(part), printed.before(place))
+    + terms.shared_start(@after(part), printed.after(place))
+}
+
+// Returns the pattern for the text, with a star in each of the places.
+fn with_stars(text: [u8], places: [Span]) -> Pattern {
+  var pieces = Pattern(), at = 0
+  while at < text.size {
+    if places.first_where(place => place.start == at) is some(place) {
+      pieces.push(:star)
+      at = place.end
+    } else {
+      pieces.push(:byte(text[at]))
+      at += 1
+    }
+  }
+
+  pieces
 }

@@ -681,3 +681,50 @@ test "a line with an inner * is found in a listing, and isn't lost if it has mov
     },
   )
 }
+
+test "an inner * finds its place in a word that has changed" with scenarios {
+  tests: List<(Str, Str, Str, Str)> = [
+    (
+      "get",
+      `{"id":*,"n":3,"status":"ok"}`,
+      `{"id":17,"n":4,"state":"ok"}`,
+      `{"id":18,"n":4,"state":"ok"}`,
+    ),
+    ("save", "wrote /tmp/*/out.txt", "wrote /tmp/x7/result.txt", "wrote /tmp/k2/result.txt"),
+    ("login", "id=* n=3", "session=17 n=3", "session=18 n=3"),
+    ("find", "job 1:*:all", "job 1:17:*.c", "job 1:18:*.c"),
+  ]
+  with_lines(tests, () => {
+    report = """
+      a.t:1: updated: $ get
+      a.t:3: updated: $ save
+      a.t:5: updated: $ login
+      a.t:7: updated: $ find
+      4 updated, 0 already passing, 0 left alone
+
+      """
+    expect run_command("a.t run1 run2") == CommandResult { stdout: report }
+
+    // Later runs pass with other values, and the star that was printed only matches a star.
+    later = "$ get\n> "
+      + `{"id":900,"n":4,"state":"ok"}`
+      + "\n$ save\n> wrote /tmp/q/result.txt\n"
+      + "$ login\n> session=5 n=3\n$ find\n"
+    write_file("later", "{later}> job 1:19:main.c\n")
+    write_file("later2", "{later}> job 1:20:main.c\n")
+    stdout = """
+      --- a.t
+      +++ a.t
+      @@ -5,4 +5,4 @@
+       $ login
+       | session=* n=3
+       $ find
+      -| job 1:*:\\*.c
+      +| job 1:*:main.c
+      a.t:7: updated: $ find
+      1 updated, 3 already passing, 0 left alone (dry run: nothing was saved)
+
+      """
+    expect run_command("--dry-run a.t later later2") == CommandResult { stdout }
+  })
+}

@@ -12,8 +12,8 @@ pub fn singled_out(patterns: [[Piece]], output: [List<u8>]) -> List<Set<Size>> {
   for term in wanted.flatten() { holders[term] = :nobody }
 
   for at, line in output {
-    lowered = line.lower_ascii()
-    for term in split_terms(lowered) {
+    text = line.lower_ascii()
+    for term in split_terms(text) {
       edit holder = holders.get(term) else continue
       holder = if holder == :nobody or holder == :only(at) { :only(at) } else { :several }
     }
@@ -29,8 +29,25 @@ pub fn shares_term(pieces: [Piece], text: [u8]) -> Bool {
   split_terms(text.lower_ascii()).any(term => wanted.has(term))
 }
 
+// Counts the terms and other bytes that two texts in lower case both begin with.
+pub fn shared_start(first: [u8], second: [u8]) -> Int {
+  var count = 0
+  for at, byte in first.common_prefix(second) {
+    if not is_in_term(byte) or (ends_term(first, at) and ends_term(second, at)) { count += 1 }
+  }
+
+  count
+}
+
+fn ends_term(text: [u8], at: Size) -> Bool { at + 1 == text.size or not is_in_term(text[at + 1]) }
+
+// A star becomes a space, which is in no term and no word.
+pub fn lowered(pieces: [Piece]) -> List<u8> {
+  pieces.map(piece => if piece is :byte(byte) { byte.lower_ascii() } else { u8(' ') })
+}
+
 fn terms_of(pieces: [Piece]) -> List<List<u8>> {
-  text = pieces.map(piece => if piece is :byte(byte) { byte.lower_ascii() } else { u8(' ') })
+  text = lowered(pieces)
   split_terms(text).map(term => copy term)
 }
 
@@ -38,6 +55,6 @@ fn split_terms(text: [u8]) -> List<[u8]> {
   text.split_where(byte => not is_in_term(byte)).filter(term => not term.is_empty())
 }
 
-fn is_in_term(byte: u8) -> Bool {
+pub fn is_in_term(byte: u8) -> Bool {
   byte is 'a'..='z' | 'A'..='Z' | '0'..='9' | '_' | 0x80..=0xff
 }

@@ -728,3 +728,40 @@ test "an inner * finds its place in a word that has changed" with scenarios {
     expect run_command("--dry-run a.t later later2") == CommandResult { stdout }
   })
 }
+
+test "runs that disagree within a word are reported, with the word that lost its *" with scenarios {
+  tests: List<(Str, Str, Str, Str)> = [
+    ("get", `{"id":*,"status":"ok"}`, `{"id":17,"status":"failed"}`, `{"id":18,"status":"error"}`),
+    ("list", `{"id":*,"n":3}`, `{"n":4,"ok":true}`, `{"n":5,"ok":true}`),
+    ("count", "id=* n=3", "n=4", "n=5"),
+    ("time", "pid=* took *ms", "pid=7 took 30us", "pid=8 took 76us"),
+  ]
+  with_lines(tests, () => {
+    before = read_file("a.t")
+    stdout = """
+      a.t:1: left alone: $ get
+        the runs disagree outside the wildcards
+        run1 needs | \{"id":*,"status":"failed"}
+        run2 needs | \{"id":*,"status":"error"}
+      a.t:3: left alone: $ list
+        the runs disagree outside the wildcards
+        run1 needs | \{"n":4,"ok":true}
+        run2 needs | \{"n":5,"ok":true}
+        no place was found for a * in \{"id":*,"n":3}
+      a.t:5: left alone: $ count
+        the runs disagree outside the wildcards
+        run1 needs | n=4
+        run2 needs | n=5
+        no place was found for a * in id=*
+      a.t:7: left alone: $ time
+        the runs disagree outside the wildcards
+        run1 needs | pid=* took 30us
+        run2 needs | pid=* took 76us
+        no place was found for a * in *ms
+      0 updated, 0 already passing, 4 left alone
+
+      """
+    expect run_command("a.t run1 run2") == CommandResult { exit_code: 1, stdout }
+    expect read_file("a.t") == before
+  })
+}

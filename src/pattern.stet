@@ -19,6 +19,8 @@ pub fn has_text(pattern: [Piece]) -> Bool {
   pattern.any(piece => piece is :byte(_) and not piece.is_blank())
 }
 
+pub fn star_count(pattern: [Piece]) -> Int { pattern.count(piece => piece is :star) }
+
 // Leaves out the wildcards.
 fn text_of(pattern: [Piece]) -> List<u8> {
   pattern.filter_map(piece => if piece is :byte(byte) { byte } else { none })

@@ -3,7 +3,9 @@ import diff
 import printf
 import ./accept { Verdict }
 import ./expectation { Expected }
+import ./pattern
 import ./test_file { Test }
+import ./update { Disagreement }
 
 pub type Tally { passing: Int = 0, updated: Int = 0, pub readonly left_alone: Int = 0 }
 
@@ -28,12 +30,7 @@ pub fn describe(file: Str, test_case: Test, verdict: Verdict, runs: [Text]) -> L
   lines: List<Text> = match verdict {
     :decided(:passes) => []
     :decided(:updated(_)) => [heading]
-    :decided(:refused(:disagree(found))) => [
-      heading,
-      "  the runs disagree outside the wildcards",
-      "  {runs[0]} needs {needed_line(found.first_needs)}",
-      "  {runs[found.other_run]} needs {needed_line(found.other_needs)}",
-    ]
+    :decided(:refused(:disagree(found))) => [heading] + disagreement_lines(found, runs)
     :decided(:refused(:lost(at))) => [
       heading,
       "  this line is between two ..., and nothing like it was printed, so edit it by hand",
@@ -61,6 +58,19 @@ pub fn describe(file: Str, test_case: Test, verdict: Verdict, runs: [Text]) -> L
   }
 
   lines.map(line => printf.replace_control_chars(line))
+}
+
+fn disagreement_lines(found: Disagreement, runs: [Text]) -> List<Text> {
+  var lines: List<Text> = [
+    "  the runs disagree outside the wildcards",
+    "  {runs[0]} needs {needed_line(found.first_needs)}",
+    "  {runs[found.other_run]} needs {needed_line(found.other_needs)}",
+  ]
+  if found.lost_star_in is some(word) {
+    lines.push("  no place was found for a * in {pattern.spell(word).utf8_lossy()}")
+  }
+
+  lines
 }
 
 fn needed_line(line: Expected?) -> Text {

@@ -34,18 +34,38 @@ fn Word.may_replace(self, fixed: Set<Kind>) -> Bool {
   @varies and @in_runs.any(text => fixed.has(kind_of(text)))
 }
 
+// `lost_star_in` is the first of the old line's words that has lost an inner star.
+pub data Reworded { pieces: Pattern, lost_star_in: Pattern? = none }
+
 // `counterparts` has the lines that take the same place in all the runs. `gone` has the expected
 // lines beside the failing one that nothing replaces.
-pub fn reword(failing: [Piece], line: [u8], counterparts: [[u8]], gone: [[Piece]]) -> Pattern {
-  claim pattern.fits(result, 0, line, 0) and pattern.stars_are_apart(result)
-  claim if not failing.has(:star) { not result.has(:star) }
+pub fn reword(failing: [Piece], line: [u8], counterparts: [[u8]], gone: [[Piece]]) -> Reworded {
+  claim pattern.fits(result.pieces, 0, line, 0) and pattern.stars_are_apart(result.pieces)
+  claim if not failing.has(:star) { not result.pieces.has(:star) }
 
-  if not failing.has(:star) { return pattern.exactly(line) }
+  if not failing.has(:star) { return Reworded { pieces: pattern.exactly(line) } }
 
   old_words = old_words_of(failing)
   sources =
     find_sources(old_words, words_of(line), counterparts, gone, likeness.is_alike(failing, line))
-  with_wildcards(line, sources.map(source => if source is some(i) { old_words[i] } else { [] }))
+  carried = sources.map(source => if source is some(i) { old_words[i] } else { [] })
+  pieces = with_wildcards(line, carried)
+  Reworded { lost_star_in: first_to_lose_star(old_words, sources, pieces), pieces }
+}
+
+fn first_to_lose_star(old_words: [[Piece]], sources: [Size?], pieces: [Piece]) -> Pattern? {
+  if not old_words.any(word => inner.has_inner_star(word)) { return none }
+
+  var stars_left = List.filled(old_words.size, 0)
+  for j, word in old_words_of(pieces) {
+    if sources[j] is some(i) { stars_left[i] = pattern.star_count(word) }
+  }
+
+  for i, word in old_words {
+    if inner.has_inner_star(word) and stars_left[i] < pattern.star_count(word) { return copy word }
+  }
+
+  none
 }
 
 // Returns the pattern for a line. `carried` has the old word that goes to each of its words, or an

@@ -1,7 +1,7 @@
 // Rewords the pattern for the first of the lines, which are from different runs.
 fn reworded(failing: Str, lines: [Str]) -> Text {
-  pieces = reword(pattern.parse(failing), lines[0], lines.map(line => line.bytes), [])
-  pattern.spell(pieces).utf8_lossy()
+  line = reword(pattern.parse(failing), lines[0], lines.map(line => line.bytes), [])
+  pattern.spell(line.pieces).utf8_lossy()
 }
 
 test "a wildcard follows the word that varies" {
@@ -118,7 +118,7 @@ test "the new line matches, and has no more wildcards than the old" (
 ) {
   failing = pattern.parse(old_words.map(word => word.expected).join(" "))
   printed = lines.map(words => words.map(word => word.printed).join(" "))
-  pieces = reword(failing, printed[0], [printed[1].bytes], [])
+  pieces = reword(failing, printed[0], [printed[1].bytes], []).pieces
   expect pattern.matches(pieces, printed[0]) and pattern.parse(pattern.spell(pieces)) == pieces
   expect pieces.count(piece => piece is :star) <= failing.count(piece => piece is :star)
 }

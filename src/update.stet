@@ -4,12 +4,13 @@ import ./align
 import ./expectation { Expected, Output }
 import ./likeness
 import ./pairing { Pairing }
-import ./pattern { Piece }
+import ./pattern { Pattern, Piece }
 import ./reword
 import ./unchecked
 
 // A line of the new expectation, and the position of the old line whose place it takes.
-pub data Entry { expected: Expected, place: Size? }
+// `lost_star_in` is the first word of that line that has lost an inner star.
+pub data Entry { expected: Expected, place: Size?, lost_star_in: Pattern? = none }
 
 pub type Outcome = passes | updated(List<Entry>) | refused(Refusal)
 
@@ -21,7 +22,13 @@ pub type Refusal =
   | only_gaps      // The test would pass whatever is printed.
 
 // The first line that the first run and another one need to be different. None means no more lines.
-pub data Disagreement { other_run: Size, first_needs: Expected?, other_needs: Expected? }
+// `lost_star_in` is about the first run's line.
+pub data Disagreement {
+  other_run: Size,
+  first_needs: Expected?,
+  other_needs: Expected?,
+  lost_star_in: Pattern? = none,
+}
 
 pub fn decide(expected: [Expected], runs: [Output]) -> Outcome {
   claim (result is :passes) == every run in runs { expectation.fits(expected, 0, run, 0) }
@@ -201,17 +208,15 @@ fn propose(
       expected: moved_or_exact(expected, moved.get(j), output[j]),
       place: none,
     }
+    :pair(i, j) if expected[i].matches_line(output[j]) => Entry { expected: expected[i], place: i }
+    :pair(i, j) if moved.has(j) or has_moved.has(i) => Entry {
+      expected: moved_or_exact(expected, moved.get(j), output[j]),
+      place: i,
+    }
     :pair(i, j) => {
-      line = if expected[i].matches_line(output[j]) {
-        expected[i]
-      } else if moved.has(j) or has_moved.has(i) {
-        moved_or_exact(expected, moved.get(j), output[j])
-      } else {
-        beside = gone_beside(expected, i, gone)
-        Expected.line(reword.reword(expected[i].pieces(), output[j], partners[i], beside))
-      }
-
-      Entry { expected: line, place: i }
+      beside = gone_beside(expected, i, gone)
+      line = reword.reword(expected[i].pieces(), output[j], partners[i], beside)
+      Entry { expected: :line(line.pieces), place: i, lost_star_in: line.lost_star_in }
     }
   })
 }
@@ -241,7 +246,12 @@ fn disagreement(proposals: [List<Entry>]) -> Disagreement? {
     other = lines_of(proposals[other_run])
     for at in 0..max(first.size, other.size) {
       if first.get(at) != other.get(at) {
-        return Disagreement { other_run, first_needs: first.get(at), other_needs: other.get(at) }
+        return Disagreement {
+          other_run,
+          first_needs: first.get(at),
+          other_needs: other.get(at),
+          lost_star_in: proposals[0].get(at)?.lost_star_in,
+        }
       }
     }
   }

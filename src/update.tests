@@ -93,6 +93,24 @@ test "a wildcard whose line has gone doesn't hide a fixed line that has begun to
   expect after("took * ms;PASS", ["FAIL", "ERROR"]) == "(disagree)"
 }
 
+fn word_named(expected: Str, runs: [Str]) -> Text? {
+  :refused(:disagree(found)) = outcome_of(expected, runs) else panic("the runs agree")
+  found.lost_star_in.map(word => pattern.spell(word).utf8_lossy())
+}
+
+test "a disagreement names the first word that lost an inner star, in the line that it quotes" {
+  expect word_named("a=* *ms *kB", ["a=1 2us 3MB", "a=4 5us 6MB"]) == "*ms"
+  expect word_named("a=*,b=*", ["a=1,c", "a=2,d"]) == "a=*,b=*"
+  expect word_named("x;took *ms", ["y;took 1us", "y;took 2us", "y;took 3ms"]) == "*ms"
+
+  // The star was lost from another line or another run's, or it was a lone one.
+  expect word_named("n 1;took *ms", ["n 2;took 1us", "n 3;took 2us"]) is none
+  expect word_named("took *ms;n 1", ["took 1us;n 2", "took 1us;n 3"]) is none
+  expect word_named("took *ms", ["took 1ms", "took 2us"]) is none
+  expect word_named("took *ms", ["", "took 2us"]) is none
+  expect word_named("0 failed in * ms", ["1 failed", "2 failed"]) is none
+}
+
 test "a gap doesn't hide a line that varies" {
   expect after("...;count=12", ["x;count=13", "x;count=14"]) == "(disagree)"
   expect after("...;count=12;...", ["x;count=13;y", "x;count=14;y"]) == "(disagree)"

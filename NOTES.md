@@ -1,7 +1,10 @@
 # Notes
 
 ## Open questions
-None.
+- **Should an inner `*` be kept off a fixed word that has begun to vary, even beside its old
+  neighbor?** It goes wherever a lone `*` would, as the ticket's second rule says, and a lone one may
+  stay there. So against `job n=4` and `job n=5`, `job id=* n=3` becomes `job n=*`, though rule 2
+  below could be read as leaving that test alone. README.md gives it as a limit.
 
 ## Rules that must always hold
 1. An updated expectation matches every supplied run of its test, however many there are.
@@ -55,6 +58,9 @@ None.
   word itself there, the neighbor is only enough for a number or a path.
 - A word with an inner `*` that isn't kept by README.md's first rule counts as a lone `*` in the
   three rules above. Whether the line is like its replacement is still judged by all of its text.
+- Before a word loses all its inner `*` unnoticed, it takes a varying word that has one of its terms
+  from another wildcard, unless that one has a term of it too, or is beside its old neighbor. So
+  against `n=1,bad` and `n=2,worse`, `in * ms n=*,ok` is left alone, and doesn't become `*`.
 - A word with an inner `*` matches another word of its own line if it matches all that the other
   one does. So neither word of `id=* id=*` is kept by the first rule.
 - Only an inner `*` that would otherwise keep its place can overlap or touch another.

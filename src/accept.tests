@@ -107,7 +107,7 @@ fn plainly_matches(expected: SampleExpected, printed: SamplePrinted) -> Bool {
   match expected {
     :gap => false
     :word => printed is :ok | :star | :dots
-    :took_any => printed is :took_1 | :took_2
+    :took_any | :inner => printed is :took_1 | :took_2
     :star => printed is :star
     :ok | :took_1 | :empty => expected.text == printed.text
   }

@@ -4,6 +4,7 @@ import ./align
 import ./inner
 import ./likeness
 import ./pattern { Pattern, Piece }
+import ./terms
 
 // What draws a wildcard to one word and not another. Both are less than an insertion costs, so a
 // wildcard isn't pulled out of a run of words that line up one for one.
@@ -114,7 +115,43 @@ fn find_sources(
   gone_words = gone.map(pieces => as_whole_words(old_words_of(pieces), fixed))
   pairs = pair_words(old_words, words)
   rivals = rival_kinds(old_words, gone_words, words)
-  sources_of(old_words, words, pairs, place_wildcards(old_words, words, pairs, rivals, is_alike))
+  is_wild = place_wildcards(old_words, words, pairs, rivals, is_alike)
+  var sources = sources_of(old_words, words, pairs, is_wild)
+  reclaim_words(edit sources, written, old_words, words)
+  sources
+}
+
+// The rules for lone stars can't tell one from another. So a word that would quietly lose all its
+// inner stars takes a varying word with one of its terms from a wildcard that has nothing to show
+// for it. Otherwise that wildcard would hide text that was checked, and has begun to vary.
+fn reclaim_words(edit sources: [Size?], written: [[Piece]], old_words: [[Piece]], words: [Word]) {
+  for i, word in written {
+    if not inner.has_inner_star(word) { continue }
+    own = sources.find(i)
+    if own is some(j) and (words[j].varies or inner.carry(word, words[j].text).has(:star)) {
+      continue
+    }
+
+    for j, printed in words {
+      holder = sources[j] else continue
+      if printed.varies
+          and terms.shares_term(word, printed.text)
+          and not terms.shares_term(written[holder], printed.text)
+          and not is_beside_old_neighbor(old_words, holder, words, j) {
+        if own is some(left) { sources[left] = none }
+        sources[j] = i
+        break
+      }
+    }
+  }
+}
+
+fn is_beside_old_neighbor(old_words: [[Piece]], i: Size, words: [Word], j: Size) -> Bool {
+  [-1, 1].any(step => {
+    old_words.get(i + step) is some(old_word)
+      and words.get(j + step) is some(word)
+      and is_kept(old_word, word)
+  })
 }
 
 // A word with an inner star is placed as a lone star would be, unless it counts as fixed.

@@ -102,6 +102,25 @@ test "any other word with an inner star goes where a lone star would" {
   expect reworded("*s were seen OK", ["were seen passes", "were seen fails"]) == "were seen passes"
 }
 
+test "another wildcard doesn't take the word that an inner star belongs to" {
+  failing = each("in * ms n=*,ok", "* n=*,ok", "n=*,ok *", "t=* n=*,ok")
+  expect reworded(failing, ["n=1,bad", "n=2,worse"]) == "n=*,bad"
+  expect reworded("in * ms n=*,ok job 7", ["n=1,bad Job 7:", "n=2,worse Job 7:"])
+    == "n=*,bad Job 7:"
+}
+
+test "a wildcard keeps its word if it's beside its old neighbor, or has a term of it too" {
+  expect reworded("put * in /tmp/*/x", ["put /tmp/a away", "put /tmp/b away"]) == "put * away"
+  expect reworded("n=*s n=*,ok", ["n=1s,bad", "n=2s,bad"]) == "n=*s,bad"
+}
+
+// These are the limits that README.md gives.
+test "an inner star may cover something other than its old value" {
+  expect reworded("job id=* n=3", ["job n=4", "job n=5"]) == "job n=*"
+  expect reworded("id=*", ["pid=1,ok", "pid=2,bad"]) == "pid=*"
+  expect reworded("took * n=*,ok", ["took n=1,bad", "took n=2,worse"]) == "took *"
+}
+
 table SampleWord | expected: Str | printed: Str {
   plain          | "a"           | "a"
   wild           | "*"           | "1"

@@ -16,6 +16,7 @@ pub table SampleExpected | text: Str {
   word                   | "*"
   ok                     | "ok"
   took_any               | "took * ms"
+  inner                  | "t*k * *s"
   took_1                 | "took 1 ms"
   star                   | `\*`
   empty                  | ""

@@ -17,6 +17,9 @@ table Change    | before: Str       | usual: Str       | odd: Str          | aft
   reworded_word | "@ took *;"       | "@ ran in 1;"    | "@ ran in 2;"     | "@ ran in *;"
   by_gap        | "@;...;@ ok;@.;"  | "@;x;@ fine;@.;" | "@;@ fine;@.;"    | "@;...;@ fine;@.;"
   starred       | "@ id *;"         | "@ id 1 *;...;"  | "@ id 2 *;...;"   | `@ id * \*;\...;`
+  same_inner    | `@ *m\x73;`       | "@ 1ms;"         | "@ 2ms;"          | `@ *m\x73;`
+  kept_inner    | "@ took *ms;"     | "@ ran in 1ms;"  | "@ ran in 2ms;"   | "@ ran in *ms;"
+  placed_inner  | "@,*,ok;"         | "@,1,*;"         | "@,2,*;"          | `@,*,\*;`
   added         | ""                | "@ new;"         | "@ new;"          | "@ new;"
   removed       | "@ old;"          | ""               | ""                | ""
 }
@@ -33,6 +36,10 @@ table Variation | before: Str             | usual: Str          | odd: Str {
   by_used_star  | "@ 1 of *;"             | "@ 2 of 7;"         | "@ 3 of 8;"
   second_value  | "@ took *;"             | "@ ran 1 of 2;"     | "@ ran 3 of 4;"
   two_words     | "@ took *;"             | "@ ran 1;"          | "@ ran 1 2;"
+  in_word       | "@,*,ok;"               | "@,1,bad;"          | "@,2,worse;"
+  by_inner      | "@ *ms n=1;"            | "@ 3ms n=2;"        | "@ 4ms n=3;"
+  lost_inner    | "id=* n=1 @;"           | "n=2 @;"            | "n=3 @;"
+  other_unit    | "@ took *ms;"           | "@ took 1us;"       | "@ took 2us;"
   verdict       | "PASS @ in * ms;"       | "PASS @;"           | "FAIL @;"
   last_verdict  | "@ in * ms PASS;"       | "@ PASS;"           | "@ FAIL;"
   after_gap     | "@;...;@=1;@.;"         | "@;x;@=2;@.;"       | "@;x;@=3;@.;"
@@ -97,6 +104,7 @@ table Flaky | before: Str | usual: Str    | odd: Str {
   creeps    | "0 failed"  | "0 failed"    | "1 failed"
   counts    | "0 failed"  | "1 failed"    | "2 failed"
   relabeled | "0 failed"  | "failures: 1" | "failures: 2"
+  in_word   | "n=*,ok"    | "n=1,bad"     | "n=2,worse"
   crashes   | "0"         | "134"         | "139"
 }
 
@@ -174,6 +182,7 @@ table Listed | before: Str    | usual: Str     | odd: Str {
   plain      | "PASS @;"      | "PASS @;"      | "PASS @;"
   timed      | "@ took * ms;" | "@ took 1 ms;" | "@ took 2 ms;"
   bare       | "@;"           | "@;"           | "@;"
+  inner      | "@=*;"         | "@=1;"         | "@=2;"
   new        | ""             | "PASS @;"      | "PASS @;"
   in_gap     | "...;"         | "PASS @;"      | "PASS @;"
 }

@@ -37,7 +37,6 @@ fn only_match(word: [Piece], printed: [[u8]]) -> Size? {
 
 // Returns the pattern for the printed word that an old word goes to.
 pub fn carry(word: [Piece], text: [u8]) -> Pattern {
-  if not word.has(:star) { return pattern.exactly(text) }
   if pattern.matches(word, text) { word } else { with_stars(text, find_places(word, text)) }
 }
 

@@ -1,6 +1,8 @@
 // One expected line: text in which `*` stands for a word, or for part of one. Everything works on
 // bytes, since a program's output needn't be UTF-8.
 
+import hint
+
 pub type Piece = byte(u8) | star
 pub type Pattern = List<Piece>
 
@@ -161,20 +163,47 @@ pub spec fn fits(pattern: [Piece], next: Int, line: [u8], at: Int) -> Bool {
   }
 }
 
+// This is the program's hottest loop. Most stars take the rest of their word, so it tries that
+// first, and only starts again if text follows one.
 pub fn matches(pattern: [Piece], line: [u8]) -> Bool {
   claim result == fits(pattern, 0, line, 0)
 
   var at = 0
   for next, piece in pattern {
     // What's been compared so far matches, so the answer depends on the rest alone.
+    invariant 0 <= at <= line.size
+    invariant if is_after_star_in_word(pattern, next) {
+      at == line.size or is_blank(line[at])
+    } else {
+      fits(pattern, 0, line, 0) == fits(pattern, next, line, at)
+    }
+
+    match piece {
+      :byte(byte) if at < line.size and line[at] == byte => at += 1
+      :star if at < line.size and not is_blank(line[at]) => at = skip_word(line, at)
+      else => return is_after_star_in_word(pattern, next) and matches_within_words(pattern, line)
+    }
+  }
+
+  at == line.size
+}
+
+fn is_after_star_in_word(pattern: [Piece], next: Size) -> Bool {
+  0 < next < pattern.size and pattern[next - 1] is :star and not pattern[next].is_blank()
+}
+
+// Does the same as `matches`, for stars that may end anywhere in a word.
+fn matches_within_words(pattern: [Piece], line: [u8]) -> Bool {
+  claim result == fits(pattern, 0, line, 0)
+
+  hint.no_inline()  // This keeps `matches` small enough to be inlined.
+  var at = 0
+  for next, piece in pattern {
     invariant 0 <= at <= line.size and fits(pattern, 0, line, 0) == fits(pattern, next, line, at)
 
     if at == line.size { return false }
     match piece {
-      :byte(byte) => {
-        if line[at] != byte { return false }
-        at += 1
-      }
+      :byte(byte) => if line[at] == byte { at += 1 } else { return false }
       :star => at = star_end(pattern, next, line, at) else return false
     }
   }

@@ -49,8 +49,7 @@ pub fn reword(failing: [Piece], line: [u8], counterparts: [[u8]], gone: [[Piece]
   old_words = old_words_of(failing)
   sources =
     find_sources(old_words, words_of(line), counterparts, gone, likeness.is_alike(failing, line))
-  carried = sources.map(source => if source is some(i) { old_words[i] } else { [] })
-  pieces = with_wildcards(line, carried)
+  pieces = with_wildcards(line, old_words, sources)
   Reworded { lost_star_in: first_to_lose_star(old_words, sources, pieces), pieces }
 }
 
@@ -69,20 +68,23 @@ fn first_to_lose_star(old_words: [[Piece]], sources: [Size?], pieces: [Piece]) -
   none
 }
 
-// Returns the pattern for a line. `carried` has the old word that goes to each of its words, or an
-// empty one.
-fn with_wildcards(line: [u8], carried: [[Piece]]) -> Pattern {
+// Returns the pattern for a line. `sources` has the old word, if any, that goes to each of its
+// words.
+fn with_wildcards(line: [u8], old_words: [[Piece]], sources: [Size?]) -> Pattern {
   var pieces = Pattern(), words = 0, at = 0
+  pieces.reserve(line.size)
   while at < line.size {
-    if pattern.is_blank(line[at]) {
+    starts_word = not pattern.is_blank(line[at]) and (at == 0 or pattern.is_blank(line[at - 1]))
+    if starts_word and sources[words] is some(i) {
+      end = pattern.skip_word(line, at)
+      pieces.append(inner.carry(old_words[i], line[at..end]))
+      at = end
+    } else {
       pieces.push(:byte(line[at]))
       at += 1
-    } else {
-      end = pattern.skip_word(line, at)
-      pieces.append(inner.carry(carried[words], line[at..end]))
-      words += 1
-      at = end
     }
+
+    if starts_word { words += 1 }
   }
 
   pieces
@@ -306,6 +308,8 @@ fn without(texts: [List<u8>], others: [List<u8>]) -> List<List<u8>> {
 // The printed line may as well replace a line that has gone, if it has as many of that one's fixed
 // words. Returns the kinds of the words that such lines have lost.
 fn rival_kinds(old_words: [[Piece]], gone: [List<[Piece]>], words: [Word]) -> Set<Kind> {
+  if gone.is_empty() { return Set() }
+
   shared = shared_count(old_words, words)
   var kinds = Set<Kind>()
   for rival in gone {

@@ -23,11 +23,6 @@ pub fn has_text(pattern: [Piece]) -> Bool {
 
 pub fn star_count(pattern: [Piece]) -> Int { pattern.count(piece => piece is :star) }
 
-// Leaves out the wildcards.
-fn text_of(pattern: [Piece]) -> List<u8> {
-  pattern.filter_map(piece => if piece is :byte(byte) { byte } else { none })
-}
-
 // There's no `**`.
 pub spec fn stars_are_apart(pattern: [Piece]) -> Bool {
   every at in 1..pattern.size { pattern[at - 1] is :byte(_) or pattern[at] is :byte(_) }
@@ -137,6 +132,7 @@ fn first_piece(text: [u8]) -> (Piece, Size)? {
 spec fn word_end(line: [u8], at: Int) -> Int {
   claim at <= result and (result <= line.size or result == at)
   claim if 0 <= result < line.size { line[result] is ' ' | '\t' }
+  claim every i in at..result { line[i] is not ' ' | '\t' }
   decreases line.size - at
 
   if 0 <= at < line.size and line[at] is not ' ' | '\t' { word_end(line, at + 1) } else { at }
@@ -214,11 +210,22 @@ fn matches_within_words(pattern: [Piece], line: [u8]) -> Bool {
 // Returns the one place where it's worth trying to end the star at `next`, if it begins at `at`.
 // So nothing is ever tried again, and matching takes linear time.
 fn star_end(pattern: [Piece], next: Size, line: [u8], at: Size) -> Size? {
-  require at < line.size
+  proved require next < pattern.size, pattern[next] is :star, at < line.size
+  claim if result is some(end) { end <= line.size }
+  claim fits(pattern, next, line, at)
+    == (result is some(end) and fits(pattern, next + 1, line, end))
 
   var stop = next + 1
   while stop < pattern.size and pattern[stop] is :byte(byte) and not is_blank(byte) { stop += 1 }
   text = pattern[next + 1..stop]
+  proof {
+    prove every end in at + 1..=word_end(line, at) {
+      fits(pattern, next + 1, line, end)
+        == (is_text_at(text, line, end) and fits(pattern, stop, line, end + text.size))
+    } by {
+      text_takes_its_own_bytes(pattern, next + 1, stop, line, end)
+    }
+  }
 
   // A word's last star leaves just enough room for the text after it.
   if stop == pattern.size or pattern[stop] is :byte(_) {
@@ -227,8 +234,59 @@ fn star_end(pattern: [Piece], next: Size, line: [u8], at: Size) -> Size? {
   }
 
   // Any other takes as little as it can, since the next star can take whatever it leaves.
-  end = at + 1 + (try line[at + 1..].find_bytes(text_of(text)))
-  if line[at..end].any(byte => is_blank(byte)) { none } else { end }
+  end = try find_text(text, line, at + 1)
+  if line[at..end].any(byte => is_blank(byte)) { return none }
+
+  proof {
+    prove every later in at + 1..=word_end(line, at) {
+      if fits(pattern, next + 1, line, later) { fits(pattern, stop, line, end + text.size) }
+    } by {
+      prove every i in later..later + text.size { text[i - later] == :byte(line[i]) }
+      star_may_begin_earlier(pattern, stop, line, end + text.size, later + text.size)
+    }
+  }
+
+  end
+}
+
+spec fn is_text_at(text: [Piece], line: [u8], at: Int) -> Bool {
+  0 <= at <= line.size - text.size and every i in 0..text.size { text[i] == :byte(line[at + i]) }
+}
+
+// Returns where the text is first found, from `start` on.
+fn find_text(text: [Piece], line: [u8], start: Size) -> Size? {
+  proved require start <= line.size, not text.has(:star)
+  claim if result is some(at) { at >= start and is_text_at(text, line, at) }
+  claim every at in start..(result else (line.size + 1)) { not is_text_at(text, line, at) }
+
+  bytes = text.map(piece => if piece is :byte(byte) { byte } else { panic("text has no star") })
+  proof {
+    prove every at in start..=line.size {
+      is_text_at(text, line, at) == appears_at(line[start..], bytes, at - start)
+    }
+  }
+
+  start + (try line[start..].find_bytes(bytes))
+}
+
+proof fn text_takes_its_own_bytes(pattern: [Piece], start: Int, stop: Int, line: [u8], at: Int) {
+  require 0 <= start <= stop <= pattern.size, 0 <= at <= line.size
+  require every i in start..stop { pattern[i] is :byte(_) }
+  claim fits(pattern, start, line, at)
+    == (is_text_at(pattern[start..stop], line, at) and fits(pattern, stop, line, at + stop - start))
+  decreases stop - start
+
+  if start < stop and at < line.size {
+    text_takes_its_own_bytes(pattern, start + 1, stop, line, at + 1)
+  }
+}
+
+proof fn star_may_begin_earlier(pattern: [Piece], next: Int, line: [u8], earlier: Int, at: Int) {
+  require 0 <= next < pattern.size, pattern[next] is :star, 0 <= earlier <= at <= line.size
+  require every i in earlier..at { line[i] is not ' ' | '\t' }
+  claim if fits(pattern, next, line, at) { fits(pattern, next, line, earlier) }
+
+  prove word_end(line, earlier) == word_end(line, at)
 }
 
 // Returns the pattern that matches this line and no other.
@@ -274,6 +332,54 @@ pub proof fn plain_pieces_are_exact(pattern: [Piece], line: [u8], at: Int) {
   decreases pattern.size - at
 
   if at < pattern.size { plain_pieces_are_exact(pattern, line, at + 1) }
+}
+
+pub proof fn fits_in_two_parts(
+  front: [Piece],
+  start: [u8],
+  back: [Piece],
+  rest: [u8],
+  next: Int,
+  at: Int,
+) {
+  require 0 <= next <= front.size, 0 <= at <= start.size
+  require fits(front, next, start, at), fits(back, 0, rest, 0)
+  claim fits(front + back, next, start + rest, at)
+  decreases front.size - next
+
+  if next == front.size {
+    fits_after(front, start, back, rest, 0, 0)
+  } else if front[next] is :byte(_) {
+    fits_in_two_parts(front, start, back, rest, next + 1, at + 1)
+  } else {
+    prove every end in at + 1..=word_end(start, at) {
+      if fits(front, next + 1, start, end) { fits(front + back, next + 1, start + rest, end) }
+    } by {
+      fits_in_two_parts(front, start, back, rest, next + 1, end)
+    }
+
+    prove word_end(start, at) <= word_end(start + rest, at)
+  }
+}
+
+proof fn fits_after(front: [Piece], start: [u8], back: [Piece], rest: [u8], next: Int, at: Int) {
+  require 0 <= next <= back.size, 0 <= at <= rest.size, fits(back, next, rest, at)
+  claim fits(front + back, front.size + next, start + rest, start.size + at)
+  decreases back.size - next
+
+  if next < back.size and back[next] is :byte(_) {
+    fits_after(front, start, back, rest, next + 1, at + 1)
+  } else if next < back.size {
+    prove every end in at + 1..=word_end(rest, at) {
+      if fits(back, next + 1, rest, end) {
+        fits(front + back, front.size + next + 1, start + rest, start.size + end)
+      }
+    } by {
+      fits_after(front, start, back, rest, next + 1, end)
+    }
+
+    prove start.size + word_end(rest, at) <= word_end(start + rest, start.size + at)
+  }
 }
 
 // Spells a pattern for a test file. Besides what would be read as a wildcard, it escapes what an

@@ -37,7 +37,15 @@ fn only_match(word: [Piece], printed: [[u8]]) -> Size? {
 
 // Returns the pattern for the printed word that an old word goes to.
 pub fn carry(word: [Piece], text: [u8]) -> Pattern {
-  if pattern.matches(word, text) { word } else { with_stars(text, find_places(word, text)) }
+  require not pattern.has_double_star(word), not text.any(byte => pattern.is_blank(byte))
+  claim pattern.fits(result, 0, text, 0) and pattern.stars_are_apart(result)
+  claim if pattern.fits(word, 0, text, 0) { result == word }
+
+  // No star is widened, and none is invented.
+  claim pattern.keeps_sides(result, word)
+  claim result.count_of(:star) <= word.count_of(:star)
+
+  if pattern.matches(word, text) { word } else { with_stars(text, find_places(word, text), word) }
 }
 
 // A stretch of a word, which isn't empty.
@@ -45,22 +53,38 @@ data Span { start: Size, end: Size }
 
 fn Span.meets(self, other: Span) -> Bool { @start <= other.end and other.start <= @end }
 
+// Whether the place has the same byte, or edge, on each side as one of the word's stars.
+spec fn suits_a_star(place: Span, text: [u8], word: [Piece]) -> Bool {
+  place.start < place.end <= text.size
+    and pattern.has_star_between(word, piece_at(text, place.start - 1), piece_at(text, place.end))
+}
+
 // Rule 3. Returns the places that the word's stars take in a text that it doesn't match.
 fn find_places(word: [Piece], text: [u8]) -> List<Span> {
+  proved require not text.any(byte => pattern.is_blank(byte))
+  claim result.size <= word.count_of(:star)
+  claim every place in result { suits_a_star(place, text, word) }
+
   written = Surroundings(terms.lowered(word))
   printed = Surroundings(text.lower_ascii())
   parts = stars_and_terms(word)
-  chosen = parts.filter(part => word[part.start] is :star).filter_map(star => {
-    places = places_between(word.get(star.start - 1), word.get(star.end), text)
+  var chosen = List<Span>()
+  for at, piece in word {
+    invariant chosen.size <= word[..at].count_of(:star)
+    invariant every place in chosen { suits_a_star(place, text, word) }
+
+    if piece is not :star { continue }
+    star = Span { start: at, end: at + 1 }
+    places = places_between(word.get(at - 1), word.get(at + 1), text)
     scores = places.map(place => written.score(star, printed, place))
-    best = try scores.find_max_by(score => score)
+    best = scores.find_max_by(score => score) else continue
     is_tie = scores.count(score => score == scores[best]) > 1
     has_rival = parts.any(part => {
       part != star and written.score(part, printed, places[best]) >= scores[best]
     })
 
-    if is_tie or has_rival { none } else { places[best] }
-  })
+    if not is_tie and not has_rival { chosen.push(places[best]) }
+  }
 
   // A place always meets itself.
   chosen.filter(place => chosen.count(other => place.meets(other)) == 1)
@@ -82,8 +106,14 @@ fn stars_and_terms(word: [Piece]) -> List<Span> {
 // Returns each stretch of the text that has these sides, and neither of them within. A side of none
 // is the edge of the word.
 fn places_between(left: Piece?, right: Piece?, text: [u8]) -> List<Span> {
+  claim every place in result {
+    place.start < place.end <= text.size
+      and piece_at(text, place.start - 1) == left
+      and piece_at(text, place.end) == right
+  }
+
   var places = List<Span>(), start = 0
-  for end in 0..=text.size {
+  for end in 0..text.size + 1 {
     here = piece_at(text, end)
     if here is not none and here != left and here != right { continue }
     if start < end and piece_at(text, start - 1) == left and here == right {
@@ -114,17 +144,30 @@ fn Surroundings.score(self, part: Span, printed: Surroundings, place: Span) -> I
     + terms.shared_start(@after(part), printed.after(place))
 }
 
-// Returns the pattern for the text, with a star in each of the places.
-fn with_stars(text: [u8], places: [Span]) -> Pattern {
+// Returns the pattern for the text, with a star in each of the places, which don't meet.
+fn with_stars(text: [u8], places: [Span], word: [Piece]) -> Pattern {
+  proved require not text.any(byte => pattern.is_blank(byte))
+  proved require every place in places { suits_a_star(place, text, word) }
+  claim pattern.fits(result, 0, text, 0) and pattern.stars_are_apart(result)
+  claim pattern.keeps_sides(result, word) and result.count_of(:star) <= places.size
+
   var pieces = Pattern(), at = 0
   while at < text.size {
+    invariant 0 <= at <= text.size and pattern.fits(pieces, 0, text[..at], 0)
+    invariant at == text.size or pieces.last() == piece_at(text, at - 1)
+    invariant pattern.stars_are_apart(pieces) and pattern.keeps_sides(pieces, word)
+    invariant pieces.count_of(:star) <= places.count(place => place.start < at)
+
     if places.first_where(place => place.start == at) is some(place) {
+      proof pattern.fits_in_two_parts(pieces, text[..at], [:star], text[at..place.end], 0, 0)
       pieces.push(:star)
       at = place.end
-    } else {
-      pieces.push(:byte(text[at]))
-      at += 1
+      if at == text.size { continue }
     }
+
+    proof pattern.fits_in_two_parts(pieces, text[..at], [:byte(text[at])], [text[at]], 0, 0)
+    pieces.push(:byte(text[at]))
+    at += 1
   }
 
   pieces

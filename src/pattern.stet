@@ -21,11 +21,39 @@ pub fn has_text(pattern: [Piece]) -> Bool {
   pattern.any(piece => piece is :byte(_) and not piece.is_blank())
 }
 
-pub fn star_count(pattern: [Piece]) -> Int { pattern.count(piece => piece is :star) }
-
 // There's no `**`.
 pub spec fn stars_are_apart(pattern: [Piece]) -> Bool {
   every at in 1..pattern.size { pattern[at - 1] is :byte(_) or pattern[at] is :byte(_) }
+}
+
+pub fn has_double_star(pattern: [Piece]) -> Bool {
+  claim result == not stars_are_apart(pattern)
+
+  for at in 1..pattern.size {
+    if pattern[at - 1] is :star and pattern[at] is :star { return true }
+  }
+
+  false
+}
+
+// What stands at a position beside a star. None is the edge of its word.
+pub spec fn side(pattern: [Piece], at: Int) -> Piece? {
+  if 0 <= at < pattern.size and pattern[at] is not :byte(' ' | '\t') { pattern[at] } else { none }
+}
+
+pub spec fn has_star_between(pattern: [Piece], left: Piece?, right: Piece?) -> Bool {
+  any at in 0..pattern.size {
+    pattern[at] is :star and side(pattern, at - 1) == left and side(pattern, at + 1) == right
+  }
+}
+
+// Each star has the same byte, or word edge, on each side as a star of the original has.
+pub spec fn keeps_sides(pattern: [Piece], original: [Piece]) -> Bool {
+  every at in 0..pattern.size {
+    if pattern[at] is :star {
+      has_star_between(original, side(pattern, at - 1), side(pattern, at + 1))
+    }
+  }
 }
 
 // Reads a pattern as it's written in a test file.
@@ -37,10 +65,7 @@ pub fn parse(text: [u8]) -> Pattern {
   claim if is_readable(text) and stars_are_apart(pieces_in(text)) { succeeds }
 
   pattern = decode(text) else fail Mistake.bad_escape
-  for at in 1..pattern.size {
-    if pattern[at - 1] is :star and pattern[at] is :star { fail Mistake.double_star }
-  }
-
+  if has_double_star(pattern) { fail Mistake.double_star }
   pattern
 }
 
@@ -129,7 +154,7 @@ fn first_piece(text: [u8]) -> (Piece, Size)? {
 }
 
 // Where the word that begins at `at` ends.
-spec fn word_end(line: [u8], at: Int) -> Int {
+pub spec fn word_end(line: [u8], at: Int) -> Int {
   claim at <= result and (result <= line.size or result == at)
   claim if 0 <= result < line.size { line[result] is ' ' | '\t' }
   claim every i in at..result { line[i] is not ' ' | '\t' }

@@ -43,13 +43,14 @@ pub data Reworded { pieces: Pattern, lost_star_in: Pattern? = none }
 pub fn reword(failing: [Piece], line: [u8], counterparts: [[u8]], gone: [[Piece]]) -> Reworded {
   claim pattern.fits(result.pieces, 0, line, 0) and pattern.stars_are_apart(result.pieces)
   claim if not failing.has(:star) { not result.pieces.has(:star) }
+  claim pattern.keeps_sides(result.pieces, failing)
 
   if not failing.has(:star) { return Reworded { pieces: pattern.exactly(line) } }
 
   old_words = old_words_of(failing)
   sources =
     find_sources(old_words, words_of(line), counterparts, gone, likeness.is_alike(failing, line))
-  pieces = with_wildcards(line, old_words, sources)
+  pieces = with_wildcards(line, old_words, sources, failing)
   Reworded { lost_star_in: first_to_lose_star(old_words, sources, pieces), pieces }
 }
 
@@ -58,28 +59,52 @@ fn first_to_lose_star(old_words: [[Piece]], sources: [Size?], pieces: [Piece]) -
 
   var stars_left = List.filled(old_words.size, 0)
   for j, word in old_words_of(pieces) {
-    if sources[j] is some(i) { stars_left[i] = pattern.star_count(word) }
+    if sources[j] is some(i) { stars_left[i] = star_count(word) }
   }
 
   for i, word in old_words {
-    if inner.has_inner_star(word) and stars_left[i] < pattern.star_count(word) { return copy word }
+    if inner.has_inner_star(word) and stars_left[i] < star_count(word) { return copy word }
   }
 
   none
 }
 
+fn star_count(word: [Piece]) -> Int { word.count(piece => piece is :star) }
+
 // Returns the pattern for a line. `sources` has the old word, if any, that goes to each of its
 // words.
-fn with_wildcards(line: [u8], old_words: [[Piece]], sources: [Size?]) -> Pattern {
+fn with_wildcards(line: [u8], old_words: [[Piece]], sources: [Size?], failing: [Piece]) -> Pattern {
+  proved require every word in old_words { pattern.keeps_sides(word, failing) }
+  claim pattern.fits(result, 0, line, 0) and pattern.stars_are_apart(result)
+  claim pattern.keeps_sides(result, failing)
+  claim result.count_of(:star) <= stars_carried(old_words, sources)
+
   var pieces = Pattern(), words = 0, at = 0
   pieces.reserve(line.size)
   while at < line.size {
+    invariant 0 <= at <= line.size and pattern.fits(pieces, 0, line[..at], 0)
+    invariant pattern.stars_are_apart(pieces) and pattern.keeps_sides(pieces, failing)
+    invariant 0 <= words <= sources.size
+      and pieces.count_of(:star) <= stars_carried(old_words, sources[..words])
+
+    // This is why what's added next doesn't change the sides of any star.
+    invariant if at == 0 {
+      pieces.is_empty()
+    } else if pattern.is_blank(line[at - 1]) {
+      pieces.last() == :byte(line[at - 1])
+    } else {
+      at == line.size or pattern.is_blank(line[at]) or pieces.last() == :byte(line[at - 1])
+    }
+
     starts_word = not pattern.is_blank(line[at]) and (at == 0 or pattern.is_blank(line[at - 1]))
     if starts_word and sources[words] is some(i) {
       end = pattern.skip_word(line, at)
-      pieces.append(inner.carry(old_words[i], line[at..end]))
+      word = inner.carry(old_words[i], line[at..end])
+      proof pattern.fits_in_two_parts(pieces, line[..at], word, line[at..end], 0, 0)
+      pieces.append(word)
       at = end
     } else {
+      proof pattern.fits_in_two_parts(pieces, line[..at], [:byte(line[at])], [line[at]], 0, 0)
       pieces.push(:byte(line[at]))
       at += 1
     }
@@ -88,6 +113,12 @@ fn with_wildcards(line: [u8], old_words: [[Piece]], sources: [Size?]) -> Pattern
   }
 
   pieces
+}
+
+spec fn stars_carried(old_words: [[Piece]], sources: [Size?]) -> Int {
+  sources.sum(source => {
+    if source is some(i) and i < old_words.size { old_words[i].count_of(:star) } else { 0 }
+  })
 }
 
 // For each printed word, returns the old word whose wildcards go to it.
@@ -199,6 +230,8 @@ fn words_of(line: [u8]) -> List<[u8]> {
 }
 
 fn old_words_of(pieces: [Piece]) -> List<[Piece]> {
+  claim every word in result { pattern.keeps_sides(word, pieces) }
+
   pieces.split_where(piece => piece.is_blank()).filter(word => not word.is_empty())
 }
 

@@ -131,7 +131,14 @@ table SampleWord | expected: Str | printed: Str {
   blank          | ""            | "\t"
 }
 
-test "the new line matches, and has no more wildcards than the old" (
+// Returns each star, with the piece on each side of it. A space stands for the edge of a word.
+fn stars_with_sides(pieces: [Piece]) -> List<List<Piece>> {
+  space = pattern.exactly(" ")
+  padded = space + pieces.map(piece => if piece.is_blank() { space[0] } else { piece }) + space
+  List.filled_by(pieces.size, at => copy padded[at..at + 3]).filter(three => three[1] is :star)
+}
+
+test "the new line matches, and each of its wildcards is a different old one, with its sides" (
   old_words: List<SampleWord>,
   lines: [List<SampleWord>; 2],
 ) {
@@ -140,4 +147,9 @@ test "the new line matches, and has no more wildcards than the old" (
   pieces = reword(failing, printed[0], [printed[1].bytes], []).pieces
   expect pattern.matches(pieces, printed[0]) and pattern.parse(pattern.spell(pieces)) == pieces
   expect pieces.count(piece => piece is :star) <= failing.count(piece => piece is :star)
+
+  var old_stars = stars_with_sides(failing)
+  for star in stars_with_sides(pieces) {
+    _ = old_stars.remove(old_stars.find(star) else panic("a star was widened or invented"))
+  }
 }

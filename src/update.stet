@@ -76,6 +76,11 @@ pub fn decide(expected: [Expected], runs: [Output]) -> Outcome {
     every entry in entries { has_source(entry, expected, runs[0]) }
   }
 
+  // A star is never widened, and a lone one never becomes an inner one.
+  claim if result is :updated(entries) {
+    every entry in entries { widens_nothing(entry, expected) }
+  }
+
   // No wildcard is invented, and no gap is lost.
   claim if result is :updated(entries) {
     lines_of(entries).count_of(:gap) == expected.count_of(:gap)
@@ -149,6 +154,16 @@ spec fn has_source(entry: Entry, expected: [Expected], output: [List<u8>]) -> Bo
       and any line in output { pattern.fits(pieces, 0, line, 0) })
 }
 
+// A line is an old one, or each of its stars has the sides of one in the line whose place it takes.
+spec fn widens_nothing(entry: Entry, expected: [Expected]) -> Bool {
+  :line(pieces) = entry.expected else return true
+  expected.has(entry.expected)
+    or not pieces.has(:star)
+    or (entry.place is some(place)
+      and expected.get(place) is some(:line(failing))
+      and pattern.keeps_sides(pieces, failing))
+}
+
 pub fn lines_of(entries: [Entry]) -> List<Expected> { entries.map(entry => entry.expected) }
 
 // With no output at all, the reason that's given is that only gaps would be left.
@@ -190,6 +205,7 @@ fn propose(
 ) -> List<Entry> {
   claim if expectation.fits(expected, 0, output, 0) { lines_of(result) == expected }
   claim every entry in result { has_source(entry, expected, output) }
+  claim every entry in result { widens_nothing(entry, expected) }
   claim if not expected.has(:gap) and align.has_no_gap(paired.steps) {
     every entry in result { entry.expected is :line(_) }
   }

@@ -44,6 +44,22 @@ pub fn first_line(expected: [Expected], updated: [Expected], runs: [Output]) -> 
   written = Set.of(updated)
   removed = expected.filter(line => is_removed_check(line, written))
   exposed = runs.map(run => unchecked_output(removed, updated, run))
+  proof {
+    prove every line in expected {
+      if is_left_unchecked(line, updated, runs) {
+        is_removed_check(line, written) and every run in exposed {
+          any printed in run { fits_line(line, printed) }
+        }
+      }
+    } by {
+      prove is_removed_check(line, written)
+      prove removed.has(line)
+      prove every n in 0..runs.size {
+        any printed in exposed[n] { fits_line(line, printed) }
+      }
+    }
+  }
+
   expected.find_where(line => {
     is_removed_check(line, written)
       and exposed.all(run => run.any(printed => line.matches_line(printed)))
@@ -73,6 +89,9 @@ fn unchecked_output(removed: [Expected], updated: [Expected], output: [List<u8>]
       } by {
         pattern.plain_pieces_are_exact(line.pieces(), printed, 0)
       }
+
+      prove if written.has(:line(pattern.exactly(printed))) { is_checked(printed, updated) }
+      prove if is_checked(printed, starred) { is_checked(printed, updated) }
     }
 
     removed.any(line => line.matches_line(printed))

@@ -115,9 +115,10 @@ test "a wildcard keeps its word if it's beside its old neighbor, or has a term o
 }
 
 // These are the limits that README.md gives.
-test "an inner star may cover something other than its old value" {
+test "an inner star may cover something other than its old value, or only part of it" {
   expect reworded("job id=* n=3", ["job n=4", "job n=5"]) == "job n=*"
   expect reworded("id=*", ["pid=1,ok", "pid=2,bad"]) == "pid=*"
+  expect reworded("/tmp/*/out", ["/tmp/a/b/log", "/tmp/c/d/log"]) == "/tmp/*/b/log"
   expect reworded("took * n=*,ok", ["took n=1,bad", "took n=2,worse"]) == "took *"
 }
 

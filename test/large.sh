@@ -71,3 +71,13 @@ cp a.t expected
 printf '$ run\n> %s\n> %s\n> %s\n' "$long" "${long}b" "${long}b$(repeat 58 a)" | tee run1 > run2
 check
 grep -qx '0 updated, 1 already passing, 0 left alone' report
+
+# Thirty inner wildcards, each of which finds its place in a long word that has changed.
+fields=$(repeat 30 '"k%d":*,')
+rest=$(repeat 10000 '"n%d":0,')
+printf '$ run\n| {%s"status":"ok"}\n' "$fields" > a.t
+printf '$ run\n| {%s%s"state":"ok"}\n' "$fields" "$rest" > expected
+for run in 1 2; do
+  printf '$ run\n> {%s%s"state":"ok"}\n' "$(repeat 30 "\"k%d\":$run%d,")" "$rest" > run$run
+done
+check

@@ -111,6 +111,7 @@ pub proof fn plain_lines_fit_one_output(
   decreases expected.size - at
 
   if at < expected.size {
+    // Both outputs have the one line that this one matches.
     pattern.plain_pieces_fit_one_line(expected[at].pieces(), output[at], other[at], 0)
     plain_lines_fit_one_output(expected, output, other, at + 1)
   }

@@ -144,7 +144,8 @@ fn Surroundings.score(self, part: Span, printed: Surroundings, place: Span) -> I
     + terms.shared_start(@after(part), printed.after(place))
 }
 
-// Returns the pattern for the text, with a star in each of the places, which don't meet.
+// Returns the pattern for the text, with a star in each of the places, which don't meet. `word`
+// is only there for the claims.
 fn with_stars(text: [u8], places: [Span], word: [Piece]) -> Pattern {
   proved require not text.any(byte => pattern.is_blank(byte))
   proved require every place in places { suits_a_star(place, text, word) }

@@ -220,8 +220,6 @@ fn matches_within_words(pattern: [Piece], line: [u8]) -> Bool {
   hint.no_inline()  // This keeps `matches` small enough to be inlined.
   var at = 0
   for next, piece in pattern {
-    invariant 0 <= at <= line.size and fits(pattern, 0, line, 0) == fits(pattern, next, line, at)
-
     if at == line.size { return false }
     match piece {
       :byte(byte) => if line[at] == byte { at += 1 } else { return false }
@@ -247,8 +245,6 @@ fn star_end(pattern: [Piece], next: Size, line: [u8], at: Size) -> Size? {
     prove every end in at + 1..=word_end(line, at) {
       fits(pattern, next + 1, line, end)
         == (is_text_at(text, line, end) and fits(pattern, stop, line, end + text.size))
-    } by {
-      text_takes_its_own_bytes(pattern, next + 1, stop, line, end)
     }
   }
 
@@ -262,6 +258,7 @@ fn star_end(pattern: [Piece], next: Size, line: [u8], at: Size) -> Size? {
   end = try find_text(text, line, at + 1)
   if line[at..end].any(byte => is_blank(byte)) { return none }
 
+  // If the text were matched later, the next star could as well begin here.
   proof {
     prove every later in at + 1..=word_end(line, at) {
       if fits(pattern, next + 1, line, later) { fits(pattern, stop, line, end + text.size) }
@@ -294,18 +291,6 @@ fn find_text(text: [Piece], line: [u8], start: Size) -> Size? {
   start + (try line[start..].find_bytes(bytes))
 }
 
-proof fn text_takes_its_own_bytes(pattern: [Piece], start: Int, stop: Int, line: [u8], at: Int) {
-  require 0 <= start <= stop <= pattern.size, 0 <= at <= line.size
-  require every i in start..stop { pattern[i] is :byte(_) }
-  claim fits(pattern, start, line, at)
-    == (is_text_at(pattern[start..stop], line, at) and fits(pattern, stop, line, at + stop - start))
-  decreases stop - start
-
-  if start < stop and at < line.size {
-    text_takes_its_own_bytes(pattern, start + 1, stop, line, at + 1)
-  }
-}
-
 proof fn star_may_begin_earlier(pattern: [Piece], next: Int, line: [u8], earlier: Int, at: Int) {
   require 0 <= next < pattern.size, pattern[next] is :star, 0 <= earlier <= at <= line.size
   require every i in earlier..at { line[i] is not ' ' | '\t' }
@@ -325,8 +310,6 @@ pub fn exactly(line: [u8]) -> Pattern {
 
 pub proof fn exactly_matches_one_line(line: [u8], other: [u8]) {
   claim matches(exactly(line), other) == (other == line)
-
-  plain_pieces_fit(exactly(line), line, other, 0)
 }
 
 proof fn plain_pieces_fit(pattern: [Piece], line: [u8], other: [u8], at: Int) {
@@ -382,8 +365,6 @@ pub proof fn fits_in_two_parts(
     } by {
       fits_in_two_parts(front, start, back, rest, next + 1, end)
     }
-
-    prove word_end(start, at) <= word_end(start + rest, at)
   }
 }
 
@@ -402,8 +383,6 @@ proof fn fits_after(front: [Piece], start: [u8], back: [Piece], rest: [u8], next
     } by {
       fits_after(front, start, back, rest, next + 1, end)
     }
-
-    prove start.size + word_end(rest, at) <= word_end(start + rest, start.size + at)
   }
 }
 

@@ -72,7 +72,7 @@ fn first_to_lose_star(old_words: [[Piece]], sources: [Size?], pieces: [Piece]) -
 fn star_count(word: [Piece]) -> Int { word.count(piece => piece is :star) }
 
 // Returns the pattern for a line. `sources` has the old word, if any, that goes to each of its
-// words.
+// words. `failing` is only there for the claims.
 fn with_wildcards(line: [u8], old_words: [[Piece]], sources: [Size?], failing: [Piece]) -> Pattern {
   proved require every word in old_words { pattern.keeps_sides(word, failing) }
   claim pattern.fits(result, 0, line, 0) and pattern.stars_are_apart(result)
@@ -82,8 +82,6 @@ fn with_wildcards(line: [u8], old_words: [[Piece]], sources: [Size?], failing: [
   var pieces = Pattern(), words = 0, at = 0
   pieces.reserve(line.size)
   while at < line.size {
-    invariant 0 <= at <= line.size and pattern.fits(pieces, 0, line[..at], 0)
-    invariant pattern.stars_are_apart(pieces) and pattern.keeps_sides(pieces, failing)
     invariant 0 <= words <= sources.size
       and pieces.count_of(:star) <= stars_carried(old_words, sources[..words])
 

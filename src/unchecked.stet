@@ -53,10 +53,6 @@ pub fn first_line(expected: [Expected], updated: [Expected], runs: [Output]) -> 
       }
     } by {
       prove is_removed_check(line, written)
-      prove removed.has(line)
-      prove every n in 0..runs.size {
-        any printed in exposed[n] { fits_line(line, printed) }
-      }
     }
   }
 
@@ -91,7 +87,6 @@ fn unchecked_output(removed: [Expected], updated: [Expected], output: [List<u8>]
       }
 
       prove if written.has(:line(pattern.exactly(printed))) { is_checked(printed, updated) }
-      prove if is_checked(printed, starred) { is_checked(printed, updated) }
     }
 
     removed.any(line => line.matches_line(printed))

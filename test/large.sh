@@ -63,13 +63,13 @@ test "$code" = 1
 grep -qxF '  | PASS *' report
 cmp expected a.t
 
-# Thirty inner wildcards, against long words that nearly match them. Backtracking would never end.
+# Thirty inner wildcards, against long words that nearly match them. They get a second of CPU time.
 long=$(repeat 100000 a)
 short=$(repeat 30000 a)
 printf '$ run\n| ...\n| %s\n| %s\n' "$(repeat 29 '*a')*b" "*${short}b$(repeat 29 '*a')" > a.t
 cp a.t expected
 printf '$ run\n> %s\n> %s\n> %s\n' "$long" "${long}b" "${long}b$(repeat 58 a)" | tee run1 > run2
-check
+(ulimit -t 1; check)
 grep -qx '0 updated, 1 already passing, 0 left alone' report
 
 # Thirty inner wildcards, each of which finds its place in a long word that has changed.

@@ -1,8 +1,6 @@
 // One expected line: text in which `*` stands for a word, or for part of one. Everything works on
 // bytes, since a program's output needn't be UTF-8.
 
-import hint
-
 pub type Piece = byte(u8) | star
 pub type Pattern = List<Piece>
 
@@ -217,7 +215,6 @@ fn is_after_star_in_word(pattern: [Piece], next: Size) -> Bool {
 fn matches_within_words(pattern: [Piece], line: [u8]) -> Bool {
   claim result == fits(pattern, 0, line, 0)
 
-  hint.no_inline()  // This keeps `matches` small enough to be inlined.
   var at = 0
   for next, piece in pattern {
     if at == line.size { return false }

@@ -1,10 +1,10 @@
 # Notes
 
 ## Open questions
-- **Should an inner `*` be kept off a fixed word that has begun to vary, even beside its old
-  neighbor?** It goes wherever a lone `*` would, as the ticket's second rule says, and a lone one may
-  stay there. So against `job n=4` and `job n=5`, `job id=* n=3` becomes `job n=*`, though rule 2
-  below could be read as leaving that test alone. README.md gives it as a limit.
+- **With `--only`, should a test ever get some of its changes and not the others?** Today it doesn't.
+  If one change mentions none of the texts, the whole test is left alone, since a part of the update
+  would still fail, against rule 1 below. Very rarely a part would pass, because a `...` happens to
+  cover a repeated line. That test is left alone too.
 
 ## Rules that must always hold
 1. An updated expectation matches every supplied run of its test, however many there are.
@@ -23,6 +23,9 @@
     prints. README.md says which lines count.
 11. An update never widens an inner `*`: it keeps the byte or word edge that it had on each side, or
     it's dropped. A lone `*` never becomes an inner one.
+12. With `--only`, a change that mentions none of my texts is never made. README.md says what a
+    change is, and when it mentions a text.
+13. `--only` can do nothing but leave a test alone. Without it, no test is held back for a text.
 
 ## Other rules
 - Tests are found in a recording by their command. A repeated command is paired in order. If any
@@ -74,3 +77,8 @@
 - New lines end as the file's first line does, with LF or CR LF. A last line that has no ending gets
   one only if it's replaced or a line is added after it.
 - With thousands of changed lines in one test, more lines than necessary may be replaced.
+- For `--only`, a line has moved if the update takes it out of one place and writes it in another,
+  with or without a `*`, unless it's like the printed line that takes its place. It neither replaces
+  a line nor is replaced, so whatever comes to its old place, or goes from its new one, has to
+  mention a text too.
+- The argument after `--only` is its text, even if it begins with a dash.

@@ -1,4 +1,5 @@
 // Accepts the recorded results for all the tests in one file.
+import ./changes { Texts }
 import ./expectation { Output }
 import ./recording { Recording }
 import ./rewrite { Edits }
@@ -6,11 +7,14 @@ import ./syntax
 import ./test_file { Test }
 import ./update { Outcome }
 
-pub type Verdict = decided(Outcome) | not_recorded(run: Size)
+pub type Verdict =
+  | decided(Outcome)
+  | not_recorded(run: Size)
+  | held_back  // It would be updated, but needs a change that --only doesn't accept.
 
 pub data Accepted { contents: List<u8>, verdicts: List<(Test, Verdict)> }
 
-pub fn accept(contents: [u8], recordings: [Recording]) -> Accepted {
+pub fn accept(contents: [u8], recordings: [Recording], only: Texts) -> Accepted {
   claim if succeeds { reads_back(contents, result) }
 
   // No recording is left out of a verdict.
@@ -27,7 +31,7 @@ pub fn accept(contents: [u8], recordings: [Recording]) -> Accepted {
   var seen = Map<List<u8>, Int>(), edits = Edits(), verdicts = List<(Test, Verdict)>()
   for each in take tests {
     index = seen.get(each.command) else 0
-    verdict = judge(each, index, counts[each.command], recordings)
+    verdict = judge(each, index, counts[each.command], recordings, only)
     if verdict is :decided(:updated(entries)) { edits.replace_expectation(each, entries) }
     seen.increment(each.command)
     verdicts.push((each, verdict))
@@ -51,7 +55,7 @@ spec fn is_borne_out(test_case: Test, verdict: Verdict, recorded: Recording) -> 
     :decided(:updated(entries)) => any output in outputs {
       expectation.fits(update.lines_of(entries), 0, output, 0)
     }
-    :decided(:refused(_)) | :not_recorded(_) => true
+    :decided(:refused(_)) | :not_recorded(_) | :held_back => true
   }
 }
 
@@ -97,7 +101,13 @@ fn without_lines(contents: [u8], left_out: Set<Size>) -> List<u8> {
 }
 
 // A run that lacks the test may have crashed before it, so the other runs can't speak for it.
-fn judge(test_case: Test, index: Size, count: Size, recordings: [Recording]) -> Verdict {
+fn judge(
+  test_case: Test,
+  index: Size,
+  count: Size,
+  recordings: [Recording],
+  only: Texts,
+) -> Verdict {
   // No recording is left out of an update.
   claim if result is :decided(:updated(entries)) {
     every recorded in recordings {
@@ -113,5 +123,10 @@ fn judge(test_case: Test, index: Size, count: Size, recordings: [Recording]) -> 
     runs.push(recorded.output(test_case.command, index, count) else return :not_recorded(run))
   }
 
-  :decided(update.decide(test_case.expected, runs))
+  outcome = update.decide(test_case.expected, runs)
+  if outcome is :updated(entries) and not changes.are_accepted(test_case.expected, entries, only) {
+    return :held_back
+  }
+
+  :decided(outcome)
 }

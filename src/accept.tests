@@ -1,7 +1,7 @@
 import ./samples { SampleExpected, SamplePrinted }
 
 fn accept_runs(contents: Str, runs: [Str]) -> Accepted {
-  accept(contents, runs.map(run => recording.parse(run)))
+  accept(contents, runs.map(run => recording.parse(run)), [])
 }
 
 test "each test is judged by itself" {
@@ -170,9 +170,9 @@ test "once any line is accepted, the file passes on that line and no other" (
   ending: test_file.Ending,
 ) {
   line = line_of(printed)
-  contents = accept("$ run{ending.text}", [printing(line)]).contents
+  contents = accept("$ run{ending.text}", [printing(line)], []).contents
   for later in [line, line_of(other), line.replace("*", "x"), copy line.trim_end()] {
-    verdict = accept(contents, [printing(later)]).verdicts[0].1
+    verdict = accept(contents, [printing(later)], []).verdicts[0].1
     expect (verdict == :decided(:passes)) == (later == line)
   }
 }

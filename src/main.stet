@@ -2,7 +2,9 @@
 import cli
 import io
 import printf
+import system
 import ./accept { Accepted, Verdict }
+import ./changes { Texts }
 import ./recording { Recording }
 import ./report { Tally }
 import ./syntax
@@ -18,7 +20,7 @@ claim before io.update(_, _, _, _) {
 }
 
 // A file is always judged by as many recordings as the command line has runs.
-claim before accept.accept(_, recordings) {
+claim before accept.accept(_, recordings, _) {
   any cli.read<Options>(_, _, _, _, _) returned options { recordings.size == options.runs.size }
 }
 
@@ -27,11 +29,19 @@ data Options {
   tests: cli.File,  // a test file, or a folder of files named *.t
   runs: Runs,       // each run's recording, or its folder of *.t.out recordings
   dry_run: Bool,    // show the changes as a diff, and save nothing
+  only: Wanted,     // update a test only if all its changes mention a TEXT
 }
 
 type Runs = List<cli.File> where it.size > 0
 
-Options is cli.Cli { tests as "TESTS", runs as "RUN", dry_run as "-n --dry-run" }
+// A text may begin with a dash, since a message may well name an option.
+type Wanted = List<cli.AnyText> where it.all(each => not each.text().is_empty()), "can't be empty"
+
+Options is cli.Cli {
+  tests as "TESTS", runs as "RUN", dry_run as "-n --dry-run", only as "--only TEXT"
+}
+
+fn Options.texts(self) -> Texts { @only.map(wanted => system.raw_name_bytes(wanted.text())) }
 
 const program = "update-expected"
 
@@ -90,14 +100,14 @@ fn read_recording(path: Path) -> Recording {
 }
 
 // What a file held when it was first read, and what was accepted into that.
-type Draft { before: List<u8>, accepted: Accepted }
+type Draft { before: List<u8>, only: Texts, accepted: Accepted }
   claim accept.reads_back(@before, @accepted)
 
 // Another update may have changed the file since the draft was made.
 fn Draft.redone_for(self, contents: [u8], recordings: [Recording]) -> Accepted {
   claim if succeeds { accept.reads_back(contents, result) }
 
-  if contents == @before { @accepted } else { accept.accept(contents, recordings) }
+  if contents == @before { @accepted } else { accept.accept(contents, recordings, @only) }
 }
 
 // Other updates of the file wait their turn.
@@ -118,13 +128,18 @@ fn save_accepted(path: Path, recordings: [Recording], draft: Draft) -> List<(Tes
   verdicts
 }
 
-fn accept_file(path: Path, recordings: [Recording], is_dry_run: Bool) -> List<(Test, Verdict)> {
+fn accept_file(
+  path: Path,
+  recordings: [Recording],
+  only: Texts,
+  is_dry_run: Bool,
+) -> List<(Test, Verdict)> {
   before = io.read(path)
-  accepted = accept.accept(before, recordings)
+  accepted = accept.accept(before, recordings, only)
   if is_dry_run {
     for line in report.diff_lines("{path}", before, accepted.contents) { Console.print(line) }
   } else if accepted.contents != before {
-    return save_accepted(path, recordings, Draft { before, accepted })
+    return save_accepted(path, recordings, Draft { before, only, accepted })
   } else {
     // An earlier update may have been stopped before its work reached the disk.
     io.sync(path)
@@ -134,18 +149,18 @@ fn accept_file(path: Path, recordings: [Recording], is_dry_run: Bool) -> List<(T
   accepted.verdicts
 }
 
-fn update_file(job: Job, is_dry_run: Bool, edit tally: Tally) {
+fn update_file(job: Job, only: Texts, is_dry_run: Bool, edit tally: Tally) {
   claim if is_dry_run { io.update never called }
   claim before io.update(saved, _, _, _) { identical(saved, job.tests) }
 
   // The right to change a file is only needed if it has something to accept.
   claim before io.update(_, _, _, _) {
-    any accept.accept(contents, _) returned accepted { accepted.contents != contents }
+    any accept.accept(contents, _, _) returned accepted { accepted.contents != contents }
   }
 
   path = job.tests
   recordings = job.runs.map(run => read_recording(run))
-  verdicts = accept_file(path, recordings, is_dry_run) catch syntax.Error(mistake) {
+  verdicts = accept_file(path, recordings, only, is_dry_run) catch syntax.Error(mistake) {
     fail syntax_problem(path, mistake)
   }
 
@@ -176,7 +191,7 @@ fn main() -> u8 {
   // One bad file doesn't hold up the others.
   var tally = Tally(), has_failed = not search.problems.is_empty()
   for job in search.jobs {
-    update_file(job, options.dry_run, edit tally) catch e {
+    update_file(job, options.texts(), options.dry_run, edit tally) catch e {
       complain(match e {
         FileProblem(problem) => problem.message
         io.Error(problem) => "{problem.unquoted()}"

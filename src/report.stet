@@ -15,7 +15,7 @@ pub fn Tally.add(edit self, verdict: Verdict) {
   match verdict {
     :decided(:passes) => @passing += 1
     :decided(:updated(_)) => @updated += 1
-    :decided(:refused(_)) | :not_recorded(_) => @left_alone += 1
+    :decided(:refused(_)) | :not_recorded(_) | :held_back => @left_alone += 1
   }
 }
 
@@ -55,6 +55,7 @@ pub fn describe(file: Str, test_case: Test, verdict: Verdict, runs: [Text]) -> L
       heading,
       "  {runs[run]} doesn't have this command as often as the test file",
     ]
+    :held_back => [heading, "  it needs a change that --only doesn't accept"]
   }
 
   lines.map(line => printf.replace_control_chars(line))

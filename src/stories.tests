@@ -68,7 +68,7 @@ fn file_of(marker: Str, parts: [Str]) -> Text {
 fn tell(story: [Part], odd_run: RunNumber) -> Accepted {
   var runs = List.filled(3, recording.parse(file_of(">", story.map(part => part.usual))))
   runs[odd_run] = recording.parse(file_of(">", story.map(part => part.odd)))
-  accept.accept(file_of("|", story.map(part => part.before)), runs)
+  accept.accept(file_of("|", story.map(part => part.before)), runs, [])
 }
 
 test "runs that only differ inside the wildcards are accepted, and just what failed is rewritten" (
@@ -206,6 +206,6 @@ test "in whatever order its lines are now printed, a test still fails if a check
   for at, (line, _) in listing {
     if line is :new | :in_gap { continue }
     broken = recording.parse(file_of(">", [usual.replace(names[at], "broken")]))
-    expect accept.accept(accepted.contents, [broken]).verdicts[0].1 != :decided(:passes)
+    expect accept.accept(accepted.contents, [broken], []).verdicts[0].1 != :decided(:passes)
   }
 }

@@ -38,3 +38,28 @@ test "nothing in a text is a wildcard" {
   expect not accepts("took * ms", "ran in 3 ms", each("in 3 ms", "took 3", "r*n"))
   expect not accepts("...;took 3 ms", "x;took 4 ms", each("*", "took * ms", "..."))
 }
+
+test "a line that moves is a change" {
+  line = each("took * ms", "took 3 ms")
+  expect accepts("{line};a;b", "a;b;took 3 ms", "took")
+  expect not accepts("{line};a;b;color", "a;b;took 3 ms;colour", "colour")
+  expect accepts("{line};a;b;color", "a;b;took 3 ms;colour", "colour;took")
+}
+
+test "a line that moves neither replaces another nor is replaced" {
+  line = each("took * ms", "took 3 ms")
+  (expected, output) = each(
+    ("{line};a;b", "PANIC;a;b;took 3 ms"),
+    ("{line};a;b;PANIC", "a;b;took 3 ms"),
+    ("{line};a;b;PANIC", "PANIC;a;b;took 3 ms"),
+    ("{line};a;b;took 0 PANICs", "a;b;took 3 ms"),
+  )
+  expect not accepts(expected, output, each("ms", "PANIC"))
+  expect accepts(expected, output, "ms;PANIC")
+}
+
+test "a line that's reworded in place hasn't moved, though another becomes what it was" {
+  expect accepts("took * ms;a;b;spent * ms", "took 1 s;a;b;took 2 ms", "took")
+  expect accepts("version 1;a;b;version 2", "version 2;a;b;version 3", "version 2")
+  expect accepts("took * ms;a;took * ms;b;c", "spent 1 ms;a;b;c;took 2 ms", "took")
+}

@@ -102,6 +102,41 @@ test "only the expectations of updated tests change, and then they pass" (
   }
 }
 
+const sample_texts: [Str] = ["ok", "took", "done", "*", "1", "..."]
+
+fn lines_without(text: Str, contents: Str) -> List<Text> {
+  contents.lines().filter_map(line => if line.contains(text) { none } else { "{line}" })
+}
+
+// Each line with the text can stand for at most one without it, as its old or its new form.
+test "--only can only hold back an update, and does if other lines would come or go" (
+  sample: SampleTest,
+  text_at: Size,
+) {
+  text = sample_texts[text_at % sample_texts.size]
+  before = sample.source("\n")
+  extra = if sample.only_in_second_run is some(line) { "> {line.text}\n" } else { "" }
+  runs =
+    [recorded(sample.printed), recorded(sample.printed) + extra].map(run => recording.parse(run))
+  usual = accept(before, runs, [])
+  limited = accept(before, runs, [text.bytes])
+  if limited.verdicts[0].1 is :held_back {
+    expect usual.verdicts[0].1 is :decided(:updated(_)) and limited.contents == before.bytes
+    return
+  }
+
+  expect limited == usual
+  after = limited.contents.utf8_lossy()
+  for (one, other) in [(before[..], after[..]), (after[..], before[..])] {
+    var unmatched = lines_without(text, one)
+    for line in lines_without(text, other) {
+      if unmatched.find(line) is some(at) { _ = unmatched.remove(at) }
+    }
+
+    expect unmatched.size <= other.lines().count(line => line.contains(text))
+  }
+}
+
 // This is enough for the samples, and shares nothing with the code.
 fn plainly_matches(expected: SampleExpected, printed: SamplePrinted) -> Bool {
   match expected {

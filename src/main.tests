@@ -942,3 +942,35 @@ test "the text for --only may begin with a dash" with scenarios {
     expect read_file("a.t") == "$ usage\n| try --colour\n"
   })
 }
+
+const show_and_sum = "$ show\n| color: red\n$ sum\n| total 3\n$ greet\n| hi\n"
+const show_and_sum_run = "$ show\n> colour: red\n$ sum\n> total 4\n$ greet\n> hello\n"
+
+test "two updates at once, each with its own --only, act as if one ran after the other"
+    with scenarios {
+  with_listing(show_and_sum, show_and_sum_run, show_and_sum_run, () => {
+    check_concurrent("--only colour a.t run1", "--only total a.t run2")
+  })
+}
+
+test "if the file changes during an update, --only still holds" with scenarios {
+  with_listing(show_and_sum, show_and_sum_run, show_and_sum_run, () => {
+    var operation = 0
+    loop {
+      operation += 1
+      write_file("a.t", show_and_sum)
+      (outcome, seen) = sim.pause_at_file_operation(
+        operation,
+        1m,
+        () => run_command("--only colour a.t run1 run2"),
+        _ => add_comment("a.t"),
+      )
+      if seen is none { break }
+
+      expect outcome.stdout.ends_with("1 updated, 0 already passing, 2 left alone\n")
+      expect read_file("a.t")?.trim_suffix("# new\n") == show_and_sum.replace("color", "colour")
+    }
+
+    expect operation > operations_after_last_look
+  })
+}

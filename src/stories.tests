@@ -65,10 +65,10 @@ fn file_of(marker: Str, parts: [Str]) -> Text {
   file
 }
 
-fn tell(story: [Part], odd_run: RunNumber) -> Accepted {
+fn tell(story: [Part], odd_run: RunNumber, only: List<List<u8>> = []) -> Accepted {
   var runs = List.filled(3, recording.parse(file_of(">", story.map(part => part.usual))))
   runs[odd_run] = recording.parse(file_of(">", story.map(part => part.odd)))
-  accept.accept(file_of("|", story.map(part => part.before)), runs, [])
+  accept.accept(file_of("|", story.map(part => part.before)), runs, only)
 }
 
 test "runs that only differ inside the wildcards are accepted, and just what failed is rewritten" (
@@ -95,6 +95,27 @@ test "runs that all fail, and differ outside the wildcards, are refused" (
   accepted = tell(story, odd_run)
   expect accepted.contents.utf8_lossy() == file_of("|", story.map(part => part.before))
   expect accepted.verdicts[0].1 is :decided(:refused(:disagree(_)))
+}
+
+// Each change is drawn with whether --only is given its name. A line that stays follows each, so
+// that a removed line and an added one aren't taken for a replacement.
+test "--only accepts a test just when it names every part that changes" (
+  drawn: [(Change, Bool); 3],
+  odd_run: RunNumber,
+) {
+  changes = drawn.flat_map(((change, _)) => List.filled(1, change) + [Change.same])
+
+  // This is the one line that's added with no name in it.
+  var only: List<List<u8>> = [`\...`.bytes]
+  for at, (_, is_named) in drawn {
+    if is_named { only.push(names[2 * at].bytes) }
+  }
+
+  accepted = tell(changes.map(change => change.part()), odd_run, only)
+  is_held_back = drawn.any(((change, is_named)) => change.before != change.after and not is_named)
+  expect (accepted.verdicts[0].1 == :held_back) == is_held_back
+  expect accepted.contents.utf8_lossy()
+    == file_of("|", changes.map(change => if is_held_back { change.before } else { change.after }))
 }
 
 // The fields of a summary line. Each is a fixed check, which has begun to vary.

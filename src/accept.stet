@@ -1,6 +1,6 @@
 // Accepts the recorded results for all the tests in one file.
 import ./changes { Texts }
-import ./expectation { Output }
+import ./expectation { Expected, Output }
 import ./recording { Recording }
 import ./rewrite { Edits }
 import ./syntax
@@ -16,6 +16,7 @@ pub data Accepted { contents: List<u8>, verdicts: List<(Test, Verdict)> }
 
 pub fn accept(contents: [u8], recordings: [Recording], only: Texts) -> Accepted {
   claim if succeeds { reads_back(contents, result) }
+  claim if succeeds { keeps_to(only, result.verdicts) }
 
   // No recording is left out of a verdict.
   claim if succeeds {
@@ -30,8 +31,10 @@ pub fn accept(contents: [u8], recordings: [Recording], only: Texts) -> Accepted 
 
   var seen = Map<List<u8>, Int>(), edits = Edits(), verdicts = List<(Test, Verdict)>()
   for each in take tests {
+    invariant keeps_to(only, verdicts)
+
     index = seen.get(each.command) else 0
-    verdict = judge(each, index, counts[each.command], recordings, only)
+    verdict = judge(each, index, counts[each.command], recordings).limited_to(only, each.expected)
     if verdict is :decided(:updated(entries)) { edits.replace_expectation(each, entries) }
     seen.increment(each.command)
     verdicts.push((each, verdict))
@@ -43,6 +46,18 @@ pub fn accept(contents: [u8], recordings: [Recording], only: Texts) -> Accepted 
   }
 
   accepted
+}
+
+// With --only, a change that mentions none of its texts is never made. Without it, no test is held
+// back.
+pub spec fn keeps_to(only: Texts, verdicts: [(Test, Verdict)]) -> Bool {
+  every (test_case, verdict) in verdicts {
+    if only.is_empty() {
+      verdict is not :held_back
+    } else if verdict is :decided(:updated(entries)) {
+      changes.all_mention(test_case.expected, entries, only)
+    }
+  }
 }
 
 // A test that's said to pass, or is updated, matches an output that its command has in the run.
@@ -101,13 +116,7 @@ fn without_lines(contents: [u8], left_out: Set<Size>) -> List<u8> {
 }
 
 // A run that lacks the test may have crashed before it, so the other runs can't speak for it.
-fn judge(
-  test_case: Test,
-  index: Size,
-  count: Size,
-  recordings: [Recording],
-  only: Texts,
-) -> Verdict {
+fn judge(test_case: Test, index: Size, count: Size, recordings: [Recording]) -> Verdict {
   // No recording is left out of an update.
   claim if result is :decided(:updated(entries)) {
     every recorded in recordings {
@@ -117,16 +126,30 @@ fn judge(
   }
 
   claim every recorded in recordings { is_borne_out(test_case, result, recorded) }
+  claim result is not :held_back
 
   var runs = List<Output>()
   for run, recorded in recordings {
     runs.push(recorded.output(test_case.command, index, count) else return :not_recorded(run))
   }
 
-  outcome = update.decide(test_case.expected, runs)
-  if outcome is :updated(entries) and not changes.are_accepted(test_case.expected, entries, only) {
+  :decided(update.decide(test_case.expected, runs))
+}
+
+fn Verdict.limited_to(take self, only: Texts, expected: [Expected]) -> Verdict {
+  // --only can do nothing but hold back an update, and without it nothing is held back.
+  claim result
+    == if old self is :decided(:updated(entries))
+        and not only.is_empty()
+        and not changes.all_mention(expected, entries, only) {
+          Verdict.held_back
+        } else {
+          old self
+        }
+
+  if self is :decided(:updated(entries)) and not changes.are_accepted(expected, entries, only) {
     return :held_back
   }
 
-  :decided(outcome)
+  self
 }

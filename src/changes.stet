@@ -5,13 +5,80 @@ import ./update { Entry }
 // The texts that --only was given. With none, every change is accepted.
 pub type Texts = List<List<u8>>
 
+// Each line that's added, removed or replaced mentions a text, in its old or its new form.
+pub spec fn all_mention(expected: [Expected], entries: [Entry], only: Texts) -> Bool {
+  (every entry in entries { is_wanted(entry, expected, entries, only) })
+    and every at, line in expected {
+      has_text(line, only) or any entry in entries {
+        entry.place == at and (is_kept(entry, expected) or is_replacement(entry, expected, entries))
+      }
+    }
+}
+
+spec fn is_wanted(entry: Entry, expected: [Expected], entries: [Entry], only: Texts) -> Bool {
+  is_kept(entry, expected)
+    or has_text(entry.expected, only)
+    or (is_replacement(entry, expected, entries)
+      and old_line(entry, expected) is some(line)
+      and has_text(line, only))
+}
+
+spec fn old_line(entry: Entry, expected: [Expected]) -> Expected? {
+  if entry.place is some(place) { expected.get(place) } else { none }
+}
+
+spec fn is_kept(entry: Entry, expected: [Expected]) -> Bool {
+  old_line(entry, expected) == entry.expected
+}
+
+spec fn is_replacement(entry: Entry, expected: [Expected], entries: [Entry]) -> Bool {
+  old_line(entry, expected) is some(line)
+    and not has_moved(entry.expected, expected, entries)
+    and (entry.is_rewording or not has_moved(line, expected, entries))
+}
+
+spec fn has_moved(line: Expected, expected: [Expected], entries: [Entry]) -> Bool {
+  (any entry in entries { entry.expected == line and not is_kept(entry, expected) })
+    and any at in 0..expected.size { expected[at] == line and not stays_at(at, expected, entries) }
+}
+
+spec fn stays_at(at: Int, expected: [Expected], entries: [Entry]) -> Bool {
+  any entry in entries {
+    entry.place == at and (is_kept(entry, expected) or entry.is_rewording)
+  }
+}
+
+spec fn has_text(line: Expected, only: Texts) -> Bool {
+  any text in only { line.spell().contains(text) }
+}
+
 // A test gets all of its changes or none, since it would still fail with only some of them.
 pub fn are_accepted(expected: [Expected], entries: [Entry], only: Texts) -> Bool {
+  claim result == (only.is_empty() or all_mention(expected, entries, only))
+
+  // If no line has a text, before or after, then none of my lines is lost and none is new.
+  claim if result
+      and not only.is_empty()
+      and (every line in expected { not has_text(line, only) })
+      and (every entry in entries { not has_text(entry.expected, only) }) {
+    (every line in expected {
+      any entry in entries { entry.expected == line }
+    }) and every entry in entries { expected.has(entry.expected) }
+  }
+
   if only.is_empty() { return true }
 
   moved = moved_lines(expected, entries)
   var is_removed = List.filled(expected.size, true)
-  for entry in entries {
+  for n, entry in entries {
+    invariant is_removed.size == expected.size
+    invariant every done in entries[..n] { is_wanted(done, expected, entries, only) }
+    invariant every at in 0..expected.size {
+      is_removed[at] == not any done in entries[..n] {
+        done.place == at and (is_kept(done, expected) or is_replacement(done, expected, entries))
+      }
+    }
+
     if entry.place is some(place) and expected[place] == entry.expected {
       is_removed[place] = false
     } else if entry.place is some(place) and not is_part_of_move(expected[place], entry, moved) {
@@ -36,15 +103,29 @@ fn is_part_of_move(before: Expected, entry: Entry, moved: Set<Expected>) -> Bool
 
 // Returns the lines that are taken out of one place, and written in another.
 fn moved_lines(expected: [Expected], entries: [Entry]) -> Set<Expected> {
+  claim every line: Expected { result.has(line) == has_moved(line, expected, entries) }
+
   var stays = List.filled(expected.size, false), written = Set<Expected>()
-  for entry in entries {
-    is_kept = entry.place is some(place) and expected[place] == entry.expected
-    if not is_kept { written.add(entry.expected) }
-    if entry.place is some(place) and (is_kept or entry.is_rewording) { stays[place] = true }
+  for n, entry in entries {
+    invariant stays.size == expected.size
+    invariant every at in 0..expected.size { stays[at] == stays_at(at, expected, entries[..n]) }
+    invariant every line: Expected {
+      written.has(line)
+        == any done in entries[..n] { done.expected == line and not is_kept(done, expected) }
+    }
+
+    is_same = entry.place is some(place) and expected[place] == entry.expected
+    if not is_same { written.add(entry.expected) }
+    if entry.place is some(place) and (is_same or entry.is_rewording) { stays[place] = true }
   }
 
   var moved = Set<Expected>()
   for at, line in expected {
+    invariant every other: Expected {
+      moved.has(other)
+        == (written.has(other) and any i in 0..at { expected[i] == other and not stays[i] })
+    }
+
     if not stays[at] and written.has(line) { moved.add(line) }
   }
 
@@ -52,6 +133,8 @@ fn moved_lines(expected: [Expected], entries: [Entry]) -> Set<Expected> {
 }
 
 fn mentions(line: Expected, only: Texts) -> Bool {
+  claim result == has_text(line, only)
+
   spelled = line.spell()
   only.any(text => spelled.contains(text))
 }

@@ -24,6 +24,15 @@ claim before accept.accept(_, recordings, _) {
   any cli.read<Options>(_, _, _, _, _) returned options { recordings.size == options.runs.size }
 }
 
+// It's judged and saved by the texts that the command line gives to --only.
+claim before accept.accept(_, _, only) {
+  any cli.read<Options>(_, _, _, _, _) returned options { only == options.texts() }
+}
+
+claim before save_accepted(_, _, draft) {
+  any cli.read<Options>(_, _, _, _, _) returned options { draft.only == options.texts() }
+}
+
 // Writes the output of recorded runs into the expectations of test files.
 data Options {
   tests: cli.File,  // a test file, or a folder of files named *.t
@@ -102,10 +111,12 @@ fn read_recording(path: Path) -> Recording {
 // What a file held when it was first read, and what was accepted into that.
 type Draft { before: List<u8>, only: Texts, accepted: Accepted }
   claim accept.reads_back(@before, @accepted)
+  claim accept.keeps_to(@only, @accepted.verdicts)
 
 // Another update may have changed the file since the draft was made.
 fn Draft.redone_for(self, contents: [u8], recordings: [Recording]) -> Accepted {
   claim if succeeds { accept.reads_back(contents, result) }
+  claim if succeeds { accept.keeps_to(@only, result.verdicts) }
 
   if contents == @before { @accepted } else { accept.accept(contents, recordings, @only) }
 }
@@ -119,6 +130,8 @@ fn save_accepted(path: Path, recordings: [Recording], draft: Draft) -> List<(Tes
       contents is some(before)
         and accept.reads_back(before, Accepted { contents: result, verdicts })
     }
+
+    claim if succeeds { accept.keeps_to(draft.only, verdicts) }
 
     accepted = draft.redone_for(contents else fail io.error(path, :missing), recordings)
     verdicts = accepted.verdicts

@@ -293,6 +293,7 @@ proof fn star_may_begin_earlier(pattern: [Piece], next: Int, line: [u8], earlier
   require every i in earlier..at { line[i] is not ' ' | '\t' }
   claim if fits(pattern, next, line, at) { fits(pattern, next, line, earlier) }
 
+  // Both starts are in one word, so the star can end anywhere that it could before.
   prove word_end(line, earlier) == word_end(line, at)
 }
 

@@ -6,7 +6,7 @@ set -eu
 repeat() { awk -v count="$1" -v format="$2" 'BEGIN { for (i = 1; i <= count; i++) printf format, i, i }'; }
 
 check() {
-  "$PROGRAM" a.t run1 run2 > report
+  "$PROGRAM" "$@" a.t run1 run2 > report
   cmp expected a.t
 }
 
@@ -16,6 +16,23 @@ repeat 20000 '# test %d\n$ run %d\n| done in * ms\n' > expected
 repeat 20000 '$ run %d\n> done in 1%d ms\n' > run1
 repeat 20000 '$ run %d\n> done in 2%d ms\n' > run2
 check
+
+# The same, where --only accepts one test in ten and holds back the others.
+repeat 20000 '$ run %d\n| took * ms for %d.\n' > a.t
+repeat 20000 '$ run %d\n> done in 1 ms for %d.\n' > run1
+repeat 20000 '$ run %d\n> done in 2 ms for %d.\n' > run2
+sed '/0\.$/s/took/done in/' a.t > expected
+code=0
+"$PROGRAM" --only 0. a.t run1 run2 > report || code=$?
+test "$code" = 1
+grep -qx '2000 updated, 0 already passing, 18000 left alone' report
+cmp expected a.t
+
+# Many new lines, each of which mentions only the last of many texts.
+printf '$ run\n| first\n' > a.t
+{ cat a.t; repeat 100000 '| line %d\n'; } > expected
+{ printf '$ run\n> first\n'; repeat 100000 '> line %d\n'; } | tee run1 > run2
+check $(repeat 100 ' --only unused%d') --only line
 
 # A long expectation, with a change at each end.
 { echo '$ run'; echo '| first'; repeat 100000 '| line %d took *\n'; } > a.t

@@ -1,10 +1,10 @@
 # Notes
 
 ## Open questions
-- **With `--only`, should a test ever get some of its changes and not the others?** Today it doesn't.
-  If one change mentions none of the texts, the whole test is left alone, since a part of the update
-  would still fail, against rule 1 below. Very rarely a part would pass, because a `...` happens to
-  cover a repeated line. That test is left alone too.
+- **With `--only`, should a test ever get some of its changes and not the others?** Today it
+  doesn't. If one change mentions none of the texts, the whole test is left alone, since a part of
+  the update would still fail, against rule 1 below. Very rarely a part would pass, because a `...`
+  happens to cover a repeated line. That test is left alone too.
 
 ## Rules that must always hold
 1. An updated expectation matches every supplied run of its test, however many there are.

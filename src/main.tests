@@ -974,3 +974,101 @@ test "if the file changes during an update, --only still holds" with scenarios {
     expect operation > operations_after_last_look
   })
 }
+
+// Each test is a command and its lines, which have semicolons between them.
+fn file_of(marker: Str, tests: [(Str, Str)]) -> Text {
+  var file = ""
+  for (command, lines) in tests {
+    file.add("$ {command}\n")
+    for line in lines.split(';') { file.add("{marker} {line}\n") }
+  }
+
+  file
+}
+
+fn disagreement(line: Int, command: Str, first: Str, other: Str) -> Text {
+  """
+    a.t:{line}: left alone: $ {command}
+      the runs disagree outside the wildcards
+      run1 needs | {first}
+      run2 needs | {other}
+
+    """
+}
+
+fn counts_file(marker: Str, steady: Str, varying: Str) -> Text {
+  inner = steady.replace(": ", "=")
+  file_of(marker, [("steady", steady), ("varying", varying), ("inner", inner[..])])
+}
+
+const counts = "passed: *;skipped: 2;failed: 0"
+
+test "when two similar lines change places, the * stays with its own" with scenarios {
+  printed = "failed: 0;skipped: 2;passed: 12"
+  first = counts_file(">", printed, printed)
+  second = counts_file(">", printed, printed.replace("12", "13"))
+  with_listing(counts_file("|", counts, counts), first, second, () => {
+    report = "a.t:1: updated: $ steady\na.t:5: updated: $ varying\na.t:9: updated: $ inner\n"
+      + "3 updated, 0 already passing, 0 left alone"
+    expect run_command("a.t run1 run2") == CommandResult { stdout: "{report}\n" }
+    saved = "failed: 0;skipped: 2;passed: *"
+    expect read_file("a.t") == counts_file("|", saved, saved)
+
+    later = "failed: 9;skipped: 2;passed: 40"
+    write_file("later", counts_file(">", later, later))
+    stdout = """
+      --- a.t
+      +++ a.t
+      @@ -1,12 +1,12 @@
+       $ steady
+      -| failed: 0
+      +| failed: 9
+       | skipped: 2
+       | passed: *
+       $ varying
+      -| failed: 0
+      +| failed: 9
+       | skipped: 2
+       | passed: *
+       $ inner
+      -| failed=0
+      +| failed=9
+       | skipped=2
+       | passed=*
+      {report} (dry run: nothing was saved)
+
+      """
+    expect run_command("--dry-run a.t later") == CommandResult { stdout }
+  })
+}
+
+test "a line that has moved leaves no * for a similar one that varies" with scenarios {
+  tests = file_of("|", [("check", counts), ("time", "took * ms;a;b;spent * ms")])
+  first =
+    file_of(">", [("check", "failed: 1;skipped: 2;passed: 12"), ("time", "took 1 s;a;b;took 2 ms")])
+  second =
+    file_of(">", [("check", "failed: 2;skipped: 2;passed: 12"), ("time", "took 3 s;a;b;took 4 ms")])
+  with_listing(tests, first, second, () => {
+    stdout = disagreement(1, "check", "failed: 1", "failed: 2")
+      + disagreement(5, "time", "took 1 s", "took 3 s")
+      + "0 updated, 0 already passing, 2 left alone\n"
+    expect run_command("a.t run1 run2") == CommandResult { exit_code: 1, stdout }
+    expect read_file("a.t") == tests
+  })
+}
+
+test "for --only, a line that has moved doesn't vouch for a similar one in its old place"
+    with scenarios {
+  tests =
+    file_of("|", [("plain", "colour test passed;a;b"), ("timed", "colour test took * ms;a;b")])
+  run = file_of(">", [
+    ("plain", "size test failed;a;b;colour test passed"),
+    ("timed", "size test took 900 s;a;b;colour test took 3 ms"),
+  ])
+  with_listing(tests, run, run, () => {
+    stdout =
+      "{held_back(1, "plain")}{held_back(5, "timed")}0 updated, 0 already passing, 2 left alone\n"
+    expect run_command("--only colour a.t run1") == CommandResult { exit_code: 1, stdout }
+    expect read_file("a.t") == tests
+  })
+}

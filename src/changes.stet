@@ -34,7 +34,7 @@ spec fn is_kept(entry: Entry, expected: [Expected]) -> Bool {
 spec fn is_replacement(entry: Entry, expected: [Expected], entries: [Entry]) -> Bool {
   old_line(entry, expected) is some(line)
     and not has_moved(entry.expected, expected, entries)
-    and (entry.is_rewording or not has_moved(line, expected, entries))
+    and not has_moved(line, expected, entries)
 }
 
 spec fn has_moved(line: Expected, expected: [Expected], entries: [Entry]) -> Bool {
@@ -43,9 +43,7 @@ spec fn has_moved(line: Expected, expected: [Expected], entries: [Entry]) -> Boo
 }
 
 spec fn stays_at(at: Int, expected: [Expected], entries: [Entry]) -> Bool {
-  any entry in entries {
-    entry.place == at and (is_kept(entry, expected) or entry.is_rewording)
-  }
+  any entry in entries { entry.place == at and is_kept(entry, expected) }
 }
 
 spec fn has_text(line: Expected, only: Texts) -> Bool {

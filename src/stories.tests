@@ -230,3 +230,51 @@ test "in whatever order its lines are now printed, a test still fails if a check
     expect accept.accept(accepted.contents, [broken], []).verdicts[0].1 != :decided(:passes)
   }
 }
+
+// The lines of a tally are all like each other. One that the test has no line for is new.
+table Tallied | before: Str       | usual: Str        | odd: Str          | after: Str {
+  free        | "tally of @: *;"  | "tally of @: 1;"  | "tally of @: 2;"  | "tally of @: *;"
+  settled     | "tally of @: *;"  | "tally of @: 7;"  | "tally of @: 7;"  | "tally of @: *;"
+  inner       | "tally of @ n=*;" | "tally of @ n=1;" | "tally of @ n=2;" | "tally of @ n=*;"
+  fixed       | "tally of @: 0;"  | "tally of @: 0;"  | "tally of @: 0;"  | "tally of @: 0;"
+  new         | ""                | "tally of @: 5;"  | "tally of @: 5;"  | "tally of @: 5;"
+}
+
+// The lines were written in this order, and are printed in the order of their ranks.
+data Tally { lines: List<(Tallied, u8)> } where @lines.size <= 6
+
+fn Tally.written(self) -> Text {
+  List.filled_by(@lines.size, at => @lines[at].0.before.replace("@", names[at])).join("")
+}
+
+fn Tally.reordered(self, form: fn(Tallied) -> Str) -> Text {
+  order = List.filled_by(@lines.size, at => at).sorted_by(at => @lines[at].1)
+  order.map(at => form(@lines[at].0).replace("@", names[at])).join("")
+}
+
+fn Tally.tell(self, before: Str, odd_run: RunNumber, only: List<List<u8>> = []) -> Accepted {
+  usual = @reordered(line => line.usual)
+  odd = @reordered(line => line.odd)
+  tell([Part { before, usual, odd }], odd_run, only)
+}
+
+test "similar lines that only change places are all saved as they were written" (
+  tally: Tally,
+  odd_run: RunNumber,
+) {
+  accepted = tally.tell(tally.written(), odd_run)
+  expect accepted.contents.utf8_lossy() == file_of("|", [tally.reordered(line => line.after)])
+}
+
+test "however similar lines change places, --only lets in no new line without its text" (
+  tally: Tally,
+  odd_run: RunNumber,
+) {
+  var only: List<List<u8>> = ["unused".bytes]
+  for at, (line, _) in tally.lines {
+    if line is not :new { only.push(names[at].bytes) }
+  }
+
+  verdict = tally.tell(tally.written(), odd_run, only).verdicts[0].1
+  expect (verdict == :held_back) == tally.lines.any(((line, _)) => line is :new)
+}

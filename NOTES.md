@@ -1,10 +1,7 @@
 # Notes
 
 ## Open questions
-- **With `--only`, should a test ever get some of its changes and not the others?** Today it
-  doesn't. If one change mentions none of the texts, the whole test is left alone, since a part of
-  the update would still fail, against rule 1 below. Very rarely a part would pass, because a `...`
-  happens to cover a repeated line. That test is left alone too.
+None.
 
 ## Rules that must always hold
 1. An updated expectation matches every supplied run of its test, however many there are.
@@ -26,6 +23,7 @@
 12. With `--only`, a change that mentions none of my texts is never made. README.md says what a
     change is, and when it mentions a text.
 13. `--only` can do nothing but leave a test alone. Without it, no test is held back for a text.
+14. A `*` whose line has only moved never goes to another line.
 
 ## Other rules
 - Tests are found in a recording by their command. A repeated command is paired in order. If any
@@ -68,17 +66,16 @@
   one does. So neither word of `id=* id=*` is kept by the first rule.
 - Only an inner `*` that would otherwise keep its place can overlap or touch another.
 - A word that's kept as written is still spelled as new text would be, so `\x41*` becomes `A*`.
-- A line with a `*` and some text of its own follows its output to a new position. A comment above
-  it stays where it was. It never takes the replacement for a failing line between two `...`.
-  It's spelled as a new line would be. If a `...` covers its new position, it doesn't move there,
-  and README.md's rule for a line that has moved applies.
+- A comment above a line that moves stays where it was. The line never takes the replacement for a
+  failing line between two `...`. It's spelled as a new line would be.
+- If two equal lines fail, and just one is printed elsewhere, the one that moves is the one with no
+  similar line in its place.
 - A test is left alone if updating it would leave only `...`.
 - New lines also escape control characters, invalid UTF-8 and a space or tab at the end.
 - New lines end as the file's first line does, with LF or CR LF. A last line that has no ending gets
   one only if it's replaced or a line is added after it.
 - With thousands of changed lines in one test, more lines than necessary may be replaced.
 - For `--only`, a line has moved if the update takes it out of one place and writes it in another,
-  with or without a `*`, unless it's like the printed line that takes its place. It neither replaces
-  a line nor is replaced, so whatever comes to its old place, or goes from its new one, has to
-  mention a text too.
+  with or without a `*`. It neither replaces a line nor is replaced, so whatever comes to its old
+  place, or goes from its new one, has to mention a text too.
 - The argument after `--only` is its text, even if it begins with a dash.

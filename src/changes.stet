@@ -66,6 +66,7 @@ pub fn are_accepted(expected: [Expected], entries: [Entry], only: Texts) -> Bool
 
   if only.is_empty() { return true }
 
+  // A line that moves is removed and added, so it can't vouch for another that shares its place.
   moved = moved_lines(expected, entries)
   var is_removed = List.filled(expected.size, true)
   for n, entry in entries {
@@ -79,7 +80,9 @@ pub fn are_accepted(expected: [Expected], entries: [Entry], only: Texts) -> Bool
 
     if entry.place is some(place) and expected[place] == entry.expected {
       is_removed[place] = false
-    } else if entry.place is some(place) and not is_part_of_move(expected[place], entry, moved) {
+    } else if entry.place is some(place)
+        and not moved.has(expected[place])
+        and not moved.has(entry.expected) {
       if not mentions(expected[place], only) and not mentions(entry.expected, only) { return false }
       is_removed[place] = false
     } else if not mentions(entry.expected, only) {
@@ -92,11 +95,6 @@ pub fn are_accepted(expected: [Expected], entries: [Entry], only: Texts) -> Bool
   }
 
   true
-}
-
-// A line that moves is removed and added, so it can't vouch for another that shares its place.
-fn is_part_of_move(before: Expected, entry: Entry, moved: Set<Expected>) -> Bool {
-  moved.has(entry.expected) or (moved.has(before) and not entry.is_rewording)
 }
 
 // Returns the lines that are taken out of one place, and written in another.
@@ -112,9 +110,11 @@ fn moved_lines(expected: [Expected], entries: [Entry]) -> Set<Expected> {
         == any done in entries[..n] { done.expected == line and not is_kept(done, expected) }
     }
 
-    is_same = entry.place is some(place) and expected[place] == entry.expected
-    if not is_same { written.add(entry.expected) }
-    if entry.place is some(place) and (is_same or entry.is_rewording) { stays[place] = true }
+    if entry.place is some(place) and expected[place] == entry.expected {
+      stays[place] = true
+    } else {
+      written.add(entry.expected)
+    }
   }
 
   var moved = Set<Expected>()

@@ -58,8 +58,11 @@ test "a line that moves neither replaces another nor is replaced" {
   expect accepts(expected, output, "ms;PANIC")
 }
 
-test "a line that's reworded in place hasn't moved, though another becomes what it was" {
-  expect accepts("took * ms;a;b;spent * ms", "took 1 s;a;b;took 2 ms", "took")
-  expect accepts("version 1;a;b;version 2", "version 2;a;b;version 3", "version 2")
-  expect accepts("took * ms;a;took * ms;b;c", "spent 1 ms;a;b;c;took 2 ms", "took")
+test "a line has moved even if it may have been reworded in place" {
+  (expected, output, text, others) = each(
+    ("took * ms;a;b;spent * ms", "took 1 s;a;b;took 2 ms", "took", "spent"),
+    ("version 1;a;b;version 2", "version 2;a;b;version 3", "version 2", "1;3"),
+    ("took * ms;a;took * ms;b;c", "spent 1 ms;a;b;c;took 2 ms", "took", "spent"),
+  )
+  expect not accepts(expected, output, text) and accepts(expected, output, "{text};{others}")
 }

@@ -187,7 +187,7 @@ fn drop_unplaced(blocks: [placing.Block], replacements: Replacements) -> Pairing
 // Finds the wildcard lines that still match, but out of order. Maps the position of each in the
 // output to its position in the expectation.
 pub fn moved_lines(expected: [Expected], output: [List<u8>], paired: Pairing) -> Map<Size, Size> {
-  var homeless = List<Size>(), unclaimed = List<Size>()
+  var homeless = List<Size>(), maybe_reworded = List<Size>(), unclaimed = List<Size>()
   for step in paired.steps {
     match step {
       :gap(_) => {}
@@ -195,13 +195,15 @@ pub fn moved_lines(expected: [Expected], output: [List<u8>], paired: Pairing) ->
       :inserted(j) => unclaimed.push(j)
       :pair(i, j) => if not expected[i].matches_line(output[j]) {
         if not paired.reserved.has(j) { unclaimed.push(j) }
-        if not likeness.is_alike(expected[i].pieces(), output[j]) { homeless.push(i) }
+        is_alike = likeness.is_alike(expected[i].pieces(), output[j])
+        if is_alike { maybe_reworded.push(i) } else { homeless.push(i) }
       }
     }
   }
 
+  // If two lines want the same place, the one that may have been reworded can do without it.
   var moved = Map<Size, Size>()
-  for i in homeless.filter(i => can_move(expected[i].pieces())) {
+  for i in (homeless + maybe_reworded).filter(i => can_move(expected[i].pieces())) {
     if unclaimed.find_where(j => expected[i].matches_line(output[j])) is some(at) {
       moved[unclaimed.remove(at)] = i
     }

@@ -10,13 +10,7 @@ import ./unchecked
 
 // A line of the new expectation, and the position of the old line whose place it takes.
 // `lost_star_in` is the first word of that line that has lost an inner star.
-// `is_rewording` means that it failed, but is like the printed line that replaces it.
-pub data Entry {
-  expected: Expected,
-  place: Size?,
-  lost_star_in: Pattern? = none,
-  is_rewording: Bool = false,
-}
+pub data Entry { expected: Expected, place: Size?, lost_star_in: Pattern? = none }
 
 pub type Outcome = passes | updated(List<Entry>) | refused(Refusal)
 
@@ -238,12 +232,7 @@ fn propose(
     :pair(i, j) => {
       beside = gone_beside(expected, i, gone)
       line = reword.reword(expected[i].pieces(), output[j], partners[i], beside)
-      Entry {
-        expected: :line(line.pieces),
-        place: i,
-        lost_star_in: line.lost_star_in,
-        is_rewording: likeness.is_alike(expected[i].pieces(), output[j]),
-      }
+      Entry { expected: :line(line.pieces), place: i, lost_star_in: line.lost_star_in }
     }
   })
 }

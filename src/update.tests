@@ -43,10 +43,19 @@ test "a line that has moved keeps its wildcard" {
   expect after("took * ms;a;b", ["a;b;took 1 ms;took 2 ms"]) == "a;b;took * ms;took 2 ms"
 }
 
-test "a line doesn't move if it has no words of its own, or was reworded in place" {
+test "a line doesn't move if it has no words of its own" {
   expect after("*;a;b", ["a;b;1", "a;b;2"]) == "(disagree)"
-  expect after("took * ms;a;b;spent * ms", ["took 1 s;a;b;took 2 ms", "took 3 s;a;b;took 4 ms"])
-    == "took * s;a;b;took * ms"
+}
+
+test "a line moves even if it may have been reworded in place" {
+  runs = ["took 1 s;a;b;took 2 ms", "took 3 s;a;b;took 4 ms"]
+  expect after("took * ms;a;b;spent * ms", runs) == "(disagree)"
+  expect after("took * ms;a;b;spent * ms", runs[..1]) == "took 1 s;a;b;took * ms"
+}
+
+test "of two equal lines, one can move while the other is reworded" {
+  runs = ["took 1 s;a;b;c;took 2 ms", "took 3 s;a;b;c;took 4 ms"]
+  expect after("took * ms;a;took * ms;b;c", runs) == "took * s;a;b;c;took * ms"
 }
 
 test "new lines are escaped" { expect after("a", [`*;...;\`]) == `\*;\...;\\` }

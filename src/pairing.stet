@@ -3,6 +3,7 @@ import ./align { Step }
 import ./edges
 import ./expectation { Expected, Output }
 import ./likeness { Sketch }
+import ./lookup
 import ./pattern { Piece }
 import ./placing { Replacements }
 
@@ -202,11 +203,15 @@ pub fn moved_lines(expected: [Expected], output: [List<u8>], paired: Pairing) ->
   }
 
   // If two lines want the same place, the one that may have been reworded can do without it.
+  movers = (homeless + maybe_reworded).filter(i => can_move(expected[i].pieces()))
+
+  // Each list is reversed, so that its next place is the last.
+  var places = lookup.matches_of(movers.map(i => expected[i]), output, unclaimed.reversed())
   var moved = Map<Size, Size>()
-  for i in (homeless + maybe_reworded).filter(i => can_move(expected[i].pieces())) {
-    if unclaimed.find_where(j => expected[i].matches_line(output[j])) is some(at) {
-      moved[unclaimed.remove(at)] = i
-    }
+  for i in movers {
+    edit left = places[expected[i]]
+    while left.last() is some(j) and moved.has(j) { _ = left.pop() }
+    if left.pop() is some(j) { moved[j] = i }
   }
 
   moved

@@ -51,7 +51,14 @@ fn terms_of(pieces: [Piece]) -> List<List<u8>> {
   split_terms(text).map(term => copy term)
 }
 
-fn split_terms(text: [u8]) -> List<[u8]> {
+// Returns the terms that don't touch a star, in their own case. Any line that matches has them too.
+pub fn whole_terms(pieces: [Piece]) -> List<List<u8>> {
+  // A star becomes a byte that joins the terms beside it, and that no UTF-8 text has.
+  text = pieces.map(piece => if piece is :byte(byte) { byte } else { u8(0xff) })
+  split_terms(text).filter(term => not term.has(0xff)).map(term => copy term)
+}
+
+pub fn split_terms(text: [u8]) -> List<[u8]> {
   text.split_where(byte => not is_in_term(byte)).filter(term => not term.is_empty())
 }
 

@@ -58,6 +58,24 @@ test "of two equal lines, one can move while the other is reworded" {
   expect after("took * ms;a;took * ms;b;c", runs) == "took * s;a;b;c;took * ms"
 }
 
+test "a line that moves doesn't take the place of another that has moved" {
+  expect after("n: *;n: 0;a;b;c", ["a;b;c;n: 0;n: 12"]) == "a;b;c;n: 0;n: *"
+  expect after("* took *;sort took *;a;b;c", ["sort tool 1;x;a;b;c;sort took 2;merge took 3"])
+    == "sort tool 1;x;a;b;c;sort took *;* took *"
+  expect after("n: 0;n: *;a;b;c", ["a;b;c;n: 0", "a;b;c;n: 1"]) == "a;b;c;n: *"
+}
+
+test "a plain line that has moved doesn't get the wildcard of the line whose place it takes" {
+  expected = "passed: *;skipped: 2;failed: 0"
+  printed = each("failed: 0;skipped: 2", "failed: 0;skipped: 2;passed: 12 tests")
+  expect after(expected, [printed]) == printed
+}
+
+test "a line that has moved into a gap doesn't leave its wildcard to another" {
+  runs = ["failed: 0;a;b;passed: 1;x y", "failed: 0;a;b;passed: 2;x y"]
+  expect after(each("passed: *;a;b;...", "passed: *;a;b;...;* *"), runs) == "(moved)"
+}
+
 test "new lines are escaped" { expect after("a", [`*;...;\`]) == `\*;\...;\\` }
 
 test "a gap doesn't swallow the replacement for a failing line" {

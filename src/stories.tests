@@ -278,3 +278,33 @@ test "however similar lines change places, --only lets in no new line without it
   verdict = tally.tell(tally.written(), odd_run, only).verdicts[0].1
   expect (verdict == :held_back) == tally.lines.any(((line, _)) => line is :new)
 }
+
+// The line that has gone has a *, which only a new line may take over. The test's last line would
+// match any line of the tally.
+test "a line that's still printed never gains a *, or gives its own to another" (
+  tally: Tally,
+  has_gone_line: Bool,
+  has_gap: Bool,
+  odd_run: RunNumber,
+) {
+  gone = if has_gone_line { "tally of none: *;" } else { "" }
+  gap = if has_gap { "...;" } else { "" }
+  accepted = tell(
+    [
+      Part {
+        before: "{gone}{tally.written()}{gap}* * * *;",
+        usual: "{tally.reordered(line => line.usual)}w x y z;",
+        odd: "{tally.reordered(line => line.odd)}w x y z;",
+      },
+    ],
+    odd_run,
+  )
+  for at, (line, _) in tally.lines {
+    if line is :new and has_gone_line { continue }
+    for saved in accepted.contents.utf8_lossy().lines() {
+      if saved.contains(names[at]) {
+        expect "{saved};" == "| {line.after.replace("@", names[at])}"
+      }
+    }
+  }
+}

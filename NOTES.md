@@ -23,7 +23,8 @@ None.
 12. With `--only`, a change that mentions none of my texts is never made. README.md says what a
     change is, and when it mentions a text.
 13. `--only` can do nothing but leave a test alone. Without it, no test is held back for a text.
-14. A `*` whose line has only moved never goes to another line.
+14. A `*` whose line has only moved never goes to another line. A line that still matches where it
+    stands hasn't moved, by rule 4.
 
 ## Other rules
 - Tests are found in a recording by their command. A repeated command is paired in order. If any
@@ -68,8 +69,12 @@ None.
 - A word that's kept as written is still spelled as new text would be, so `\x41*` becomes `A*`.
 - A comment above a line that moves stays where it was. The line never takes the replacement for a
   failing line between two `...`. It's spelled as a new line would be.
-- If two equal lines fail, and just one is printed elsewhere, the one that moves is the one with no
-  similar line in its place.
+- If lines that move want the same printed line, the one that matches the fewest gets it. After that
+  comes one with a `*`, and then one with no similar line in its old place.
+- A plain line that has moved is written as it was, and gets no `*` from the line whose place it
+  takes.
+- A failing line with a `*` has also moved if its output goes to a broader line, which matches all
+  that it does, or to a `...` in a test that has a broader line. It's removed with its `*`.
 - A test is left alone if updating it would leave only `...`.
 - New lines also escape control characters, invalid UTF-8 and a space or tab at the end.
 - New lines end as the file's first line does, with LF or CR LF. A last line that has no ending gets

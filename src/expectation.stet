@@ -16,6 +16,8 @@ pub fn Expected.pieces(self) -> [Piece] {
   if self is :line(pieces) { pieces } else { [] }
 }
 
+pub fn Expected.has_star(self) -> Bool { @pieces().has(:star) }
+
 pub fn star_count(lines: [Expected]) -> Int {
   lines.sum(line => line.pieces().count(piece => piece is :star))
 }

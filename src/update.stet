@@ -215,7 +215,8 @@ fn propose(
   }
 
   moved = pairing.moved_lines(expected, output, paired)
-  has_moved = Set.of(moved.values())
+  has_moved = Set.of(moved.values().filter(i => expected[i].has_star()))
+    .union(pairing.absorbed_lines(expected, output, paired, moved))
   gone = paired.dropped_lines().difference(has_moved)
   paired.steps.filter_map(step => match step {
     :gap(i) => Entry { expected: :gap, place: i }

@@ -73,7 +73,24 @@ test "a plain line that has moved doesn't get the wildcard of the line whose pla
 
 test "a line that has moved into a gap doesn't leave its wildcard to another" {
   runs = ["failed: 0;a;b;passed: 1;x y", "failed: 0;a;b;passed: 2;x y"]
-  expect after(each("passed: *;a;b;...", "passed: *;a;b;...;* *"), runs) == "(moved)"
+  expect after("passed: *;a;b;...", runs) == "(moved)"
+  expect after("passed: *;a;b;...;* *", runs) == "failed: 0;a;b;...;* *"
+}
+
+test "nor does one that has moved to where a broader line matches it" {
+  expect after("passed: *;a;*: *", ["failed: 0;a;passed: 1"]) == "failed: 0;a;*: *"
+  expect after("passed: *;a;*: *", ["failed: 0;a;passed: 1", "failed: 1;a;passed: 1"])
+    == "(disagree)"
+
+  // An equal or a narrower line only matches its own output.
+  other = each("* took *", "sort took *")
+  runs = ["x took 1 s;a;sort took 2;p q r", "y took 3 s;a;sort took 4;p q r"]
+  expect after("* took *;a;{other};* * *", runs) == "* took * s;a;{other};* * *"
+}
+
+// README.md gives this limit.
+test "a line that still matches where it stands hasn't moved" {
+  expect after("n: *;n: 0", ["n: 0;n: 12"]) == "n: *;n: 12"
 }
 
 test "new lines are escaped" { expect after("a", [`*;...;\`]) == `\*;\...;\\` }

@@ -1072,3 +1072,76 @@ test "for --only, a line that has moved doesn't vouch for a similar one in its o
     expect read_file("a.t") == tests
   })
 }
+
+test "output that varies in a failing line's place is never left to a gap" with scenarios {
+  tests = file_of("|", [
+    ("check", "hdr;...;OK"),
+    ("sum", "...;checksum 12;end"),
+    ("build", "start;reading config;...;end"),
+  ])
+  first = file_of(">", [
+    ("check", "hdr;test a;test b;test a failed"),
+    ("sum", "file a 1;file b 2;file sum 13;end"),
+    ("build", "start;compiling a.c;compiling b.c;end"),
+  ])
+  second = file_of(">", [
+    ("check", "hdr;test a;test b;test b failed"),
+    ("sum", "file a 1;file b 2;file sum 14;end"),
+    ("build", "start;compiling c.c;compiling d.c;end"),
+  ])
+  with_listing(tests, first, second, () => {
+    stdout = disagreement(1, "check", "test a failed", "test b failed")
+      + disagreement(5, "sum", "file sum 13", "file sum 14")
+      + disagreement(9, "build", "compiling a.c", "compiling c.c")
+      + "0 updated, 0 already passing, 3 left alone\n"
+    expect run_command("a.t run1 run2") == CommandResult { exit_code: 1, stdout }
+    expect read_file("a.t") == tests
+  })
+}
+
+test "a line beside a gap can still go, be reworded or move" with scenarios {
+  tests = file_of("|", [
+    ("gone", "start;reading config;...;end"),
+    ("reworded", "hdr;...;OK in * ms"),
+    ("moved", "hdr;list;...;took * ms"),
+  ])
+  first = file_of(">", [
+    ("gone", "start;end"),
+    ("reworded", "hdr;test a;test b;done in 3 ms"),
+    ("moved", "took 3 ms;hdr;list;test a;test b"),
+  ])
+  second = file_of(">", [
+    ("gone", "start;end"),
+    ("reworded", "hdr;test c;done in 5 ms"),
+    ("moved", "took 4 ms;hdr;list;test c;test d"),
+  ])
+  with_listing(tests, first, second, () => {
+    stdout = """
+      --- a.t
+      +++ a.t
+      @@ -1,14 +1,13 @@
+       $ gone
+       | start
+      -| reading config
+       | ...
+       | end
+       $ reworded
+       | hdr
+       | ...
+      -| OK in * ms
+      +| done in * ms
+       $ moved
+      +| took * ms
+       | hdr
+       | list
+       | ...
+      -| took * ms
+      a.t:1: updated: $ gone
+      a.t:6: updated: $ reworded
+      a.t:10: updated: $ moved
+      3 updated, 0 already passing, 0 left alone (dry run: nothing was saved)
+
+      """
+    expect run_command("--dry-run a.t run1 run2") == CommandResult { stdout }
+  })
+}

@@ -480,3 +480,57 @@ test "no line is added where a gap could cover it" (
     if entries[at].expected is :gap { expect entries[at - 1].place is not none }
   }
 }
+
+// What one run and another print in a check's place. Most are like the lines that a gap covers.
+table VaryingPlace | first: Str  | other: Str {
+  name             | "PASS lex"  | "PASS parse"
+  verdict          | "FAIL eval" | "FAIL export"
+  covered          | "PASS eval" | "PASS export"
+  unlike           | "12"        | "13"
+}
+
+// What else the test has, on the side of the check that's away from the gap.
+table FarSide | expected: Str | printed: Str {
+  nothing     | ""            | ""
+  kept        | ";end"        | ";end"
+  equal       | ";end;OK"     | ";end;OK"
+  second_gap  | ";end;..."    | ";end;PASS link"
+  reworded    | ";Total: 3"   | ";Total: 4"
+  singled_out | ";PASS sort"  | ";FAIL sort"
+}
+
+// The line that moves goes from beside the check to the other end of the output.
+test "a check beside a gap is never deleted while the output in its place varies" (
+  covered: [List<CoveredLine>; 2],
+  place: VaryingPlace,
+  far: FarSide,
+  is_moved_line_first: Bool?,
+  is_gap_first: Bool,
+) {
+  checks = match is_moved_line_first {
+    none => "OK"
+    some(true) => "took * ms;OK"
+    some(false) => "OK;took * ms"
+  }
+
+  var expected = expected_of("a;...;b;c;...;{checks}{far.expected}")
+  var runs = List.filled_by(2, run => {
+    listing = covered[run].map(line => "{line.text};").join("")
+    in_place = if run == 0 { place.first } else { place.other }
+    timing = if is_moved_line_first is none { "" } else { "took {run} ms;" }
+    output_of("{timing}a;PASS import;b;c;{listing}{in_place}{far.printed}")
+  })
+
+  if not is_gap_first {
+    expected.reverse()
+    for edit run in runs { run.reverse() }
+  }
+
+  expect decide(expected, runs) is :refused(:disagree(_))
+}
+
+test "nor is it deleted when its neighbor is paired far off, and then moves back" {
+  runs = ["tests;FAIL sort;PASS eval;PASS sorted", "tests;FAIL sort;PASS lex;PASS sorted"]
+  expect after("tests;PASS sort;OK;...", runs[..1]) == "tests;FAIL sort;..."
+  expect after("tests;PASS sort;OK;...", runs) == "(disagree)"
+}

@@ -25,6 +25,7 @@ None.
 13. `--only` can do nothing but leave a test alone. Without it, no test is held back for a text.
 14. A `*` whose line has only moved never goes to another line. A line that still matches where it
     stands hasn't moved, by rule 4.
+15. A line that has gone from beside a `...` is never deleted while the output in its place varies.
 
 ## Other rules
 - Tests are found in a recording by their command. A repeated command is paired in order. If any
@@ -39,9 +40,11 @@ None.
   nor is whether an output ended with a newline. A carriage return in output is part of it.
 - A `...` is always kept. New output that it can cover isn't written out, unless it replaces a
   failing line, or is on the way to a replacement or a match, as README.md says.
-- If a failing line is next to a `...` and the output in its place varies, the runs disagree. But if
-  that output is unlike the failing line, and like other lines that a `...` covers, the line has
-  gone and is deleted. README.md's rule for a line between two `...` comes first.
+- A failing line beside a `...` isn't printed elsewhere if all that it matches is a kept line's
+  output. If every run does print it elsewhere, varying output in its place is left to the `...`,
+  so long as that's unlike the line, and like other lines that a `...` covers.
+- README.md's rule for a line between two `...` only comes first where it applies. A line there
+  that's beside a match, or that goes by position, isn't deleted while the output in its place varies.
 - A failing line between two `...` could stand wherever it leaves room for the lines outside them
   that still match, or that are like their replacements. If lines that fail together there have the
   same replacement, the one that's more like it gets it.

@@ -17,8 +17,14 @@ const replaces_loose_line = align.unchanged >> 8
 
 // `lost` is the first expected line that's between two gaps, with nothing to show which line of
 // the output replaces it. Such lines are dropped in `steps`. `reserved` has the lines of the output
-// that replace loose lines.
-pub data Pairing { steps: List<Step>, lost: Size?, reserved: Set<Size> = Set() }
+// that replace loose lines. `passed_over` has those that a gap takes, though they're in the place
+// of a line that has gone.
+pub data Pairing {
+  steps: List<Step>,
+  lost: Size?,
+  reserved: Set<Size> = Set(),
+  passed_over: List<Size> = [],
+}
 
 pub fn Pairing.dropped_lines(self) -> Set<Size> {
   Set.of(@steps.filter_map(step => if step is :dropped(i) { i } else { none }))
@@ -39,10 +45,38 @@ pub fn pair_runs(expected: [Expected], runs: [Output]) -> List<Pairing> {
   var in_gaps = List<Sketch>()
   for run, (steps, _) in alignments { in_gaps.append(taken_by_gaps(runs[run], steps)) }
 
+  elsewhere = printed_elsewhere(expected, runs, alignments.map(((steps, _)) => steps[..]))
   List.filled_by(runs.size, run => {
     (steps, replacements) = alignments[run]
-    pair_run(expected, runs[run], varying[run], steps, replacements, in_gaps)
+    pair_run(expected, runs[run], varying[run], steps, replacements, in_gaps, elsewhere)
   })
+}
+
+// Finds the failing lines that every run prints, other than where a kept line has matched. They
+// only matter beside a gap.
+fn printed_elsewhere(expected: [Expected], runs: [Output], alignments: [[Step]]) -> Set<Size> {
+  if not expected.has(:gap) { return Set() }
+
+  var lines = List.filled_by(expected.size, i => Size(i))
+  for run, steps in alignments {
+    var is_failing = List.filled(expected.size, true), is_free = List.filled(runs[run].size, true)
+    for step in steps {
+      if step is :pair(i, j) and expected[i].matches_line(runs[run][j]) {
+        is_failing[i] = false
+        is_free[j] = false
+      }
+    }
+
+    lines.retain(i => is_failing[i] and expected[i] is not :gap)
+    found = lookup.matches_of(lines.map(i => expected[i]), runs[run], positions_of(is_free))
+    lines.retain(i => not found[expected[i]].is_empty())
+  }
+
+  Set.of(lines)
+}
+
+fn positions_of(flags: [Bool]) -> List<Size> {
+  List.filled_by(flags.size, at => Size(at)).filter(at => flags[at])
 }
 
 // `in_gaps` is what the gaps took, in all the runs.
@@ -53,15 +87,47 @@ fn pair_run(
   steps: [Step],
   replacements: Replacements,
   in_gaps: [Sketch],
+  elsewhere: Set<Size>,
 ) -> Pairing {
   claim if align.has_no_gap(steps) { result.lost is none and align.has_no_gap(result.steps) }
 
   var paired = drop_unplaced(placing.blocks_of(expected, output, steps), replacements)
+
+  // A line that has moved needs no replacement. Any other keeps its own, even if that varies.
   return_to_gaps(edit paired.steps, (i, j) => {
-    varies[j] and not is_anchor(expected[i], output[j]) and resembles_any(output[j], in_gaps)
+    elsewhere.has(i)
+      and varies[j]
+      and not is_anchor(expected[i], output[j])
+      and resembles_any(output[j], in_gaps)
   })
 
+  if paired.lost is none {
+    paired.passed_over = passed_over(paired.steps, output.size, elsewhere)
+  }
+
   paired
+}
+
+// A failing line is only dropped if the gap beside it has nothing to give, but the gap may get
+// lines back afterwards. Returns those that are then in the dropped lines' places.
+fn passed_over(steps: [Step], output_size: Size, elsewhere: Set<Size>) -> List<Size> {
+  var found = List<Size>(), start = 0, above = 0, below = 0, is_past_gap = false
+  for step in steps + [Step.inserted(output_size)] {
+    match step {
+      :gap(_) => is_past_gap = true
+      :dropped(i) if elsewhere.has(i) => {}
+      :dropped(_) => if is_past_gap { below += 1 } else { above += 1 }
+      :pair(_, end) | :inserted(end) => {
+        for j in start..end {
+          if j < start + above or j >= end - below { found.push(j) }
+        }
+
+        (start, above, below, is_past_gap) = (end + 1, 0, 0, false)
+      }
+    }
+  }
+
+  found
 }
 
 // For each line of each run, whether some other run has something else at its position.
@@ -147,8 +213,8 @@ fn resembles_any(line: [u8], others: [Sketch]) -> Bool {
   others.any(other => likeness.likeness(sketch, other) > 0)
 }
 
-// When a line beside a gap is no longer printed, it's paired with one of the gap's own lines. This
-// gives such lines back, working outward from each gap.
+// When a line beside a gap is no longer printed there, it's paired with one of the gap's own lines.
+// This gives such lines back, working outward from each gap.
 fn return_to_gaps(edit steps: List<Step>, belongs_in_gap: fn(Size, Size) -> Bool) {
   claim if align.has_no_gap(old steps) { align.has_no_gap(steps) }
 

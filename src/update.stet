@@ -113,6 +113,10 @@ pub fn decide(expected: [Expected], runs: [Output]) -> Outcome {
 
   if unplaced is some(refusal) { return :refused(refusal) }
 
+  // A line that has gone is only deleted if the runs agree on the output in its place.
+  in_place = List.filled_by(runs.size, run => passed_over(runs[run], pairings[run]))
+  if disagreement(in_place) is some(found) { return :refused(:disagree(found)) }
+
   lines = lines_of(proposals[0])
   if expectation.matches_anything(lines) { return :refused(:only_gaps) }
   if not runs.all(run => expectation.matches(lines, run)) {
@@ -183,6 +187,10 @@ fn one_suits_all(proposals: [List<Entry>], runs: [Output], pairings: [Pairing]) 
   }
 
   false
+}
+
+fn passed_over(output: [List<u8>], paired: Pairing) -> List<Entry> {
+  paired.passed_over.map(j => Entry { expected: :line(pattern.exactly(output[j])), place: none })
 }
 
 // Returns the lines of output that go with each expected line.

@@ -101,15 +101,33 @@ test "a gap doesn't swallow the replacement for a failing line" {
     == "...;3 tests passed;..."
 }
 
-test "a line that's gone is removed, and not replaced by one of a gap's lines" {
+test "a line that's gone isn't removed if one of a gap's lines varies in its place" {
   runs = ["start;compiling a.c;compiling b.c;end", "start;compiling c.c;end", "start;end"]
-  expect after("start;reading config;...;end", runs) == "start;...;end"
+  expect after("start;reading config;...;end", runs) == "(disagree)"
+  expect after("start;reading config;...;end", runs[2..]) == "start;...;end"
 
-  // Two failing lines leave the gap nothing to compare with, until a run has a third line.
   expect after("start;...;one;took * ms;end", runs) == "(disagree)"
   longer = "start;compiling d.c;compiling e.c;compiling f.c;end"
-  expect after("start;...;one;took * ms;end", [runs[0], runs[1], longer]) == "start;...;end"
+  expect after("start;...;one;took * ms;end", [runs[0], runs[1], longer]) == "(disagree)"
   expect after("...;ok", ["compiling a.c;compiling b.c;12", "compiling c.c;13"]) == "(disagree)"
+}
+
+test "the rules for a line between gaps, or one that every run prints elsewhere, come first" {
+  expect after("hdr;...;OK;...", ["hdr;test a;test b", "hdr;test c"]) == "(lost)"
+
+  runs = ["OK;a;b;test a;test b", "OK;a;b;test c;test d"]
+  expect after("a;b;...;OK", runs) == "OK;a;b;..."
+  expect after("...;a;b;...;OK", runs) == "(moved)"
+
+  // It isn't printed elsewhere if some run lacks it, or if that's another line's output.
+  expect after("...;a;b;...;OK", [runs[0], runs[1].replace("OK", "x")]) == "(disagree)"
+  expect after("OK;a;b;...;OK", runs) == "(disagree)"
+}
+
+// README.md gives this limit.
+test "a steady line can take a failing line's place, and leave a varying one to the gap" {
+  last = each("", "bye")
+  expect after("...;OK", ["x;FAILED (1);{last}", "x;FAILED (2);{last}"]) == "...;{last}"
 }
 
 test "runs that differ outside the wildcards are refused" {

@@ -24,7 +24,12 @@ pub const insertion_cost = 10
 const max_cells_to_widen = 100_000_000
 
 // Returns the steps with the highest total score. `is_gap` has an entry for each old item.
-pub fn align(is_gap: [Bool], new_size: Size, score: fn(Size, Size) -> Int) -> List<Step> {
+pub fn align(
+  is_gap: [Bool],
+  new_size: Size,
+  score: fn(Size, Size) -> Int,
+  max_cells: Size = max_cells_to_widen,
+) -> List<Step> {
   claim if not is_gap.has(true) { has_no_gap(result) }
 
   var band = Band { old_size: is_gap.size, new_size, slack: 8 }
@@ -34,7 +39,7 @@ pub fn align(is_gap: [Bool], new_size: Size, score: fn(Size, Size) -> Int) -> Li
     // An alignment that leaves the band has more than `slack` old items unpaired, so it can't
     // beat one that leaves all but `slack` of them unchanged.
     changed = is_gap.size - steps.count(step => step is :pair(i, j) and score(i, j) >= unchanged)
-    if changed <= band.slack or band.cells() >= max_cells_to_widen { return steps }
+    if changed <= band.slack or band.cells() >= max_cells { return steps }
     band.slack = min(changed, band.slack * 4)
   }
 }

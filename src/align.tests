@@ -47,3 +47,26 @@ test "as many items as possible are unchanged" (
   after = new_runs.flat_map(((letter, count)) => List.filled(count, u8(letter)))
   expect unchanged_count(before, after) == longest_common_size(before, after)
 }
+
+type Covered = Int where 0 <= it <= 400
+
+// The limit is scaled down with the sizes. It leaves room for every old item to change, and is
+// reached by the longer outputs.
+test "how much a gap covers doesn't affect how many items are unchanged" (
+  old_runs: [(Letter?, Repeats); 4],
+  new_runs: [(Letter, Repeats); 4],
+  covered: Covered,
+) {
+  before = old_runs.flat_map(((letter, count)) => List.filled(count, u8(letter else '.'))) + ['.']
+  printed = new_runs.flat_map(((letter, count)) => List.filled(count, u8(letter)))
+  after = printed + List.filled(covered, u8('z'))
+  max_cells = 2 * before.size * before.size
+  steps = align(
+    before.map(byte => byte == '.'),
+    after.size,
+    (i, j) => if before[i] == after[j] { unchanged } else { 1 },
+    max_cells,
+  )
+  expect steps.count(step => step is :pair(i, j) and before[i] == after[j])
+    == longest_common_size(before, printed)
+}

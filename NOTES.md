@@ -82,7 +82,8 @@ None.
 - New lines also escape control characters, invalid UTF-8 and a space or tab at the end.
 - New lines end as the file's first line does, with LF or CR LF. A last line that has no ending gets
   one only if it's replaced or a line is added after it.
-- With thousands of changed lines in one test, more lines than necessary may be replaced.
+- With over 2,000 changed lines in one test, more lines than necessary may be replaced. In a test of
+  tens of thousands of lines it can take fewer: 500 for 100,000, where each `...` counts as one.
 - For `--only`, a line has moved if the update takes it out of one place and writes it in another,
   with or without a `*`. It neither replaces a line nor is replaced, so whatever comes to its old
   place, or goes from its new one, has to mention a text too.

@@ -19,9 +19,10 @@ pub const unchanged = 1 << 32
 // The cost of a new item that's neither paired nor taken by a gap.
 pub const insertion_cost = 10
 
-// The search isn't widened once its table has this many cells, which take a byte each. That needs
-// thousands of changed lines in one test, and can only make the alignment less than the best.
+// Once its table has this many cells, which take a byte each, the search is only widened enough for
+// `few_changes`. That can only make the alignment less than the best.
 const max_cells_to_widen = 100_000_000
+const few_changes = 2000
 
 // Returns the steps with the highest total score. `is_gap` has an entry for each old item.
 pub fn align(
@@ -32,15 +33,21 @@ pub fn align(
 ) -> List<Step> {
   claim if not is_gap.has(true) { has_no_gap(result) }
 
-  var band = Band { old_size: is_gap.size, new_size, slack: 8 }
+  // This doesn't depend on how many new items there are, since a gap may take any number of them.
+  least_slack = min(is_gap.count(gap => gap) + few_changes, max_cells / max(2 * is_gap.size, 1))
+
+  // If the sizes are far apart, more slack adds little to the table, and saves searching it again.
+  slack = 8 + min((new_size - is_gap.size).abs() / 32, least_slack)
+  var band = Band { old_size: is_gap.size, new_size, slack }
   loop {
     steps = align_within(band, is_gap, score)
 
     // An alignment that leaves the band has more than `slack` old items unpaired, so it can't
     // beat one that leaves all but `slack` of them unchanged.
     changed = is_gap.size - steps.count(step => step is :pair(i, j) and score(i, j) >= unchanged)
-    if changed <= band.slack or band.cells() >= max_cells { return steps }
-    band.slack = min(changed, band.slack * 4)
+    wanted = min(changed, if band.cells() < max_cells { band.slack * 4 } else { least_slack })
+    if wanted <= band.slack { return steps }
+    band.slack = wanted
   }
 }
 

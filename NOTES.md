@@ -84,6 +84,8 @@ None.
   one only if it's replaced or a line is added after it.
 - With over 2,000 changed lines in one test, more lines than necessary may be replaced. In a test of
   tens of thousands of lines it can take fewer: 500 for 100,000, where each `...` counts as one.
+- In a line of thousands of words that gains or loses very many, a `*` only looks for its place near
+  where an ordinary diff of the words would put it.
 - For `--only`, a line has moved if the update takes it out of one place and writes it in another,
   with or without a `*`. It neither replaces a line nor is replaced, so whatever comes to its old
   place, or goes from its new one, has to mention a text too.

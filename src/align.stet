@@ -24,6 +24,9 @@ pub const insertion_cost = 10
 const max_cells_to_widen = 100_000_000
 const few_changes = 2000
 
+// How many items an alignment may stray from its anchors.
+const guide_slack = 100
+
 // Returns the steps with the highest total score. `is_gap` has an entry for each old item.
 pub fn align(
   is_gap: [Bool],
@@ -51,14 +54,45 @@ pub fn align(
   }
 }
 
+// Returns the best steps that stay near the anchors, which are pairs in order. It takes time and
+// memory in proportion to the number of items, however far apart the sizes are.
+pub fn align_near(
+  anchors: [(Size, Size)],
+  old_size: Size,
+  new_size: Size,
+  score: fn(Size, Size) -> Int,
+) -> List<Step> {
+  // Between two anchors, the new items are shared out evenly.
+  var guide: List<Size> = [0]
+  for (row, column) in anchors + [(old_size, new_size)] {
+    start = guide[guide.size - 1]
+    rows = row + 1 - guide.size
+    for n in 1..=rows { guide.push(start + (column - start) * n / rows) }
+  }
+
+  band = Band { old_size, new_size, slack: guide_slack, guide }
+  align_within(band, List.filled(old_size, false), score)
+}
+
 // The part of the table that's searched. Row i, column j is the first i old and first j new items.
-type Band { old_size: Size, new_size: Size, slack: Size }
+// `guide` has a column for each row to stay near. Without one, the band joins the two diagonals.
+type Band { old_size: Size, new_size: Size, slack: Size, guide: List<Size>? = none }
 
 fn Band.first_column(self, row: Size) -> Size {
+  if @guide is some(columns) { return max(columns[max(row - @slack, 0)] - @slack, 0) }
+
   max(row + min(@new_size - @old_size, 0) - @slack, 0)
 }
 
 fn Band.last_column(self, row: Size) -> Size {
+  if @guide is some(columns) {
+    return if row + @slack >= @old_size {
+      @new_size
+    } else {
+      min(columns[row + @slack] + @slack, @new_size)
+    }
+  }
+
   min(row + max(@new_size - @old_size, 0) + @slack, @new_size)
 }
 
@@ -75,6 +109,7 @@ fn align_within(band: Band, is_gap: [Bool], score: fn(Size, Size) -> Int) -> Lis
   var moves = List<List<Move>>()
   for i, gap in is_gap {
     first = band.first_column(i + 1)
+    first_above = band.first_column(i)
     last_above = band.last_column(i)
     var row = List.filled(band.last_column(i + 1) + 1 - first, Move.old_only)
     var diagonal = totals[max(first - 1, 0)]
@@ -89,7 +124,7 @@ fn align_within(band: Band, is_gap: [Bool], score: fn(Size, Size) -> Int) -> Lis
       }
 
       // A pair loses ties, so that an old item goes with the earliest of equally good new ones.
-      if column > 0 and not gap {
+      if first_above < column <= last_above + 1 and not gap {
         total = diagonal + score(i, column - 1)
         if total > best {
           best = total

@@ -70,3 +70,23 @@ test "how much a gap covers doesn't affect how many items are unchanged" (
   expect steps.count(step => step is :pair(i, j) and before[i] == after[j])
     == longest_common_size(before, printed)
 }
+
+// Each item has one position in the new sequence, and some are anchors.
+test "near its anchors, every item is found, however many new ones come between" (
+  drawn: [(Covered, Repeats, Bool); 6],
+) {
+  var places = List<Size>(), anchors = List<(Size, Size)>(), new_size = 0
+  for (added, count, is_anchored) in drawn {
+    new_size += added
+    for n in 0..20 * count {
+      if is_anchored or n == 0 or n == 20 * count - 1 { anchors.push((places.size, new_size)) }
+      places.push(new_size)
+      new_size += 1
+    }
+  }
+
+  steps =
+    align_near(anchors, places.size, new_size, (i, j) => if places[i] == j { unchanged } else { 1 })
+  expect steps.count(step => step is :pair(i, j) and places[i] == j) == places.size
+  expect steps.size == new_size
+}

@@ -1,5 +1,6 @@
 // Carries the wildcards of a failing line over to the line that replaces it, so that
 // `took * ms` can become `done in * ms`. It never makes more wildcards than there were.
+import diff
 import ./align
 import ./inner
 import ./likeness
@@ -10,6 +11,9 @@ import ./terms
 // wildcard isn't pulled out of a run of words that line up one for one.
 const varying_bonus = 6
 const value_bonus = 3
+
+// A full search takes a cell for each old word, times how many more or fewer were printed.
+const max_cells_for_full_search = 20_000_000
 
 const punctuation = ascii_set(`.,:;!?()[]"'`)
 
@@ -252,7 +256,7 @@ fn place_wildcards(
   rivals: Set<Kind>,
   is_alike: Bool,
 ) -> List<Bool> {
-  kept = pairs.filter(((i, j)) => is_kept(old_words[i], words[j]))
+  kept = Set.of(pairs.filter(((i, j)) => is_kept(old_words[i], words[j])))
   is_related = is_alike or not kept.is_empty()
 
   lost = lost_words(old_words, words)
@@ -265,7 +269,7 @@ fn place_wildcards(
     word = words[j]
     if word.kept_from is not none { continue }
 
-    has_old_neighbor = kept.any(((k, l)) => (k - i).abs() == 1 and l - j == k - i)
+    has_old_neighbor = (i > 0 and j > 0 and kept.has((i - 1, j - 1))) or kept.has((i + 1, j + 1))
     is_wild[j] = if not word.varies {
       has_old_neighbor or (is_related and word.looks_like_value())
     } else if word.in_runs.any(text => lost_texts.has(bare(text))) {
@@ -356,24 +360,33 @@ fn shared_count(old_words: [[Piece]], words: [Word]) -> Int {
 
 fn pair_words(old_words: [[Piece]], words: [Word]) -> List<(Size, Size)> {
   was_value = old_words.map(word => kind_of(inner.stand_in(word)) == :value)
-  steps = align.align(List.filled(old_words.size, false), words.size, (i, j) => {
-    if is_kept(old_words[i], words[j]) { return align.unchanged }
-
-    // A fixed value goes with its new value, and not with some other word.
-    if was_value[i] and not words[j].varies and words[j].looks_like_value() { return 2 }
-    if not is_wildcard(old_words[i]) { return 1 }
-
-    1
-      + (if words[j].varies {
-        varying_bonus
-      } else if words[j].looks_like_value() {
-        value_bonus
-      } else {
-        0
-      })
-  })
+  steps = if old_words.size * (words.size - old_words.size).abs() <= max_cells_for_full_search {
+    align.align(List.filled(old_words.size, false), words.size, (i, j) => {
+      pair_score(old_words[i], was_value[i], words[j])
+    })
+  } else {
+    align.align_near(same_words(old_words, words), old_words.size, words.size, (i, j) => {
+      pair_score(old_words[i], was_value[i], words[j])
+    })
+  }
 
   steps.filter_map(step => if step is :pair(i, j) { (i, j) } else { none })
+}
+
+fn pair_score(old_word: [Piece], was_value: Bool, word: Word) -> Int {
+  if is_kept(old_word, word) { return align.unchanged }
+
+  // A fixed value goes with its new value, and not with some other word.
+  if was_value and not word.varies and word.looks_like_value() { return 2 }
+  if not is_wildcard(old_word) { return 1 }
+
+  1 + (if word.varies { varying_bonus } else if word.looks_like_value() { value_bonus } else { 0 })
+}
+
+// Returns the words that an ordinary diff finds unchanged.
+fn same_words(old_words: [[Piece]], words: [Word]) -> List<(Size, Size)> {
+  diff.items(old_words.map(word => inner.stand_in(word)), words.map(word => copy word.text))
+    .filter_map(change => if change is :same(i, j) { (i, j) } else { none })
 }
 
 // False if the line only fails because one of its fixed words has begun to vary.

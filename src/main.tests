@@ -1145,3 +1145,50 @@ test "a line beside a gap can still go, be reworded or move" with scenarios {
     expect run_command("--dry-run a.t run1 run2") == CommandResult { stdout }
   })
 }
+
+test "a heading gives the command's line as saved, or as it is in a dry run" with scenarios {
+  tests = file_of("|", [
+    ("grow", "x"),
+    ("flaky", "y"),
+    ("shrink", "one;two;three;four;five"),
+    ("last", "z"),
+  ])
+  run = file_of(">", [("grow", "x;1;2;3"), ("flaky", "p"), ("shrink", "one"), ("last", "zz")])
+  with_listing(tests, run, run.replace("> p", "> q"), () => {
+    diff = """
+      --- a.t
+      +++ a.t
+      @@ -1,12 +1,11 @@
+       $ grow
+       | x
+      +| 1
+      +| 2
+      +| 3
+       $ flaky
+       | y
+       $ shrink
+       | one
+      -| two
+      -| three
+      -| four
+      -| five
+       $ last
+      -| z
+      +| zz
+
+      """
+    summary = "3 updated, 0 already passing, 1 left alone"
+    expect run_command("--dry-run a.t run1 run2") == CommandResult {
+      exit_code: 1,
+      stdout: "{diff}a.t:1: updated: $ grow\n{disagreement(3, "flaky", "p", "q")}"
+        + "a.t:5: updated: $ shrink\na.t:11: updated: $ last\n"
+        + "{summary} (dry run: nothing was saved)\n",
+    }
+
+    expect run_command("a.t run1 run2") == CommandResult {
+      exit_code: 1,
+      stdout: "a.t:1: updated: $ grow\n{disagreement(6, "flaky", "p", "q")}"
+        + "a.t:8: updated: $ shrink\na.t:10: updated: $ last\n{summary}\n",
+    }
+  })
+}

@@ -1192,3 +1192,72 @@ test "a heading gives the command's line as saved, or as it is in a dry run" wit
     }
   })
 }
+
+// Returns how many headings there are.
+fn expect_headings_to_be_found(stdout: Str) -> Int {
+  contents = read_file("a.t") else panic("the file is never missing")
+  headings = stdout.lines().filter(line => line.starts_with("a.t:"))
+  for heading in headings {
+    [_, number, _, command] = heading.split(':').list() else panic("a heading has four parts")
+    at = (number.to_int() else panic("a heading has a number")) - 1
+    expect contents.lines().get(at) == command.trim()
+  }
+
+  headings.size
+}
+
+type LineCount = Int where 0 <= it <= 3
+type Fate = steady | flaky | unrecorded | held_back
+data SizedTest { comments: LineCount, expected: LineCount, printed: LineCount, fate: Fate }
+
+test "each heading names the line where its command is afterwards" (
+  drawn: [SizedTest; 4],
+  is_dry_run: Bool,
+) with scenarios {
+  var tests = "", first = "", second = ""
+  for n, sized in drawn {
+    tests.add("{"# note\n".repeat(sized.comments)}$ t{n}\n{"| was\n".repeat(sized.expected)}")
+    run = "$ t{n}\n{"> is\n".repeat(sized.printed)}"
+    first.add(if sized.fate is :held_back { "{run}{"> x\n".repeat(4)}" } else { run })
+    second.add(match sized.fate {
+      :steady => run
+      :flaky => "{run}> x\n"
+      :unrecorded => ""
+      :held_back => "{run}{"> x\n".repeat(4)}"
+    })
+  }
+
+  with_listing(tests, first, second, () => {
+    stdout = run_command("{if is_dry_run { "-n " } else { "" }}--only s a.t run1 run2").stdout
+    expect expect_headings_to_be_found(stdout)
+      == drawn.count(sized => sized.fate is not :steady or sized.expected + sized.printed > 0)
+  })
+}
+
+// A comment is added at the top before each of the update's file operations in turn.
+test "if the file changes during an update, the headings are for what was saved" with scenarios {
+  tests = file_of("|", [("grow", "x"), ("last", "y")])
+  run = file_of(">", [("grow", "x;1;2"), ("last", "z")])
+  with_listing(tests, run, run, () => {
+    var operation = 0
+    loop {
+      operation += 1
+      write_file("a.t", tests)
+      (outcome, was_unsaved) = sim.pause_at_file_operation(
+        operation,
+        1m,
+        () => run_command("a.t run1 run2"),
+        _ => {
+          is_unsaved = read_file("a.t") == tests
+          if is_unsaved { write_file("a.t", "# new\n{tests}") }
+          is_unsaved
+        },
+      )
+      if was_unsaved != true { break }
+
+      expect expect_headings_to_be_found(outcome.stdout) == 2
+    }
+
+    expect operation > operations_after_last_look
+  })
+}

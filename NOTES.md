@@ -26,6 +26,7 @@ None.
 14. A `*` whose line has only moved never goes to another line. A line that still matches where it
     stands hasn't moved, by rule 4.
 15. A line that has gone from beside a `...` is never deleted while the output in its place varies.
+16. Each heading in the report names the line where I'll find that command.
 
 ## Other rules
 - Tests are found in a recording by their command. A repeated command is paired in order. If any

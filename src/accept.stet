@@ -48,6 +48,12 @@ pub fn accept(contents: [u8], recordings: [Recording], only: Texts) -> Accepted 
   accepted
 }
 
+// Gives each verdict with its test as that stands in the new contents, and not as it was read.
+pub fn Accepted.as_saved(self) -> List<(Test, Verdict)> {
+  tests = test_file.parse(@contents) catch _ { panic("the new contents were read back") }
+  List.filled_by(@verdicts.size, n => (tests[n], @verdicts[n].1))
+}
+
 // With --only, a change that mentions none of its texts is never made. Without it, no test is held
 // back.
 pub spec fn keeps_to(only: Texts, verdicts: [(Test, Verdict)]) -> Bool {

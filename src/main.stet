@@ -122,25 +122,24 @@ fn Draft.redone_for(self, contents: [u8], recordings: [Recording]) -> Accepted {
 }
 
 // Other updates of the file wait their turn.
-fn save_accepted(path: Path, recordings: [Recording], draft: Draft) -> List<(Test, Verdict)> {
-  var verdicts = List<(Test, Verdict)>()
+fn save_accepted(path: Path, recordings: [Recording], draft: Draft) -> Accepted {
+  var saved = Accepted { contents: [], verdicts: [] }
   io.update(path, contents => {
     // What's saved has passed the last check, against what the file held.
     claim if succeeds {
-      contents is some(before)
-        and accept.reads_back(before, Accepted { contents: result, verdicts })
+      contents is some(before) and result == saved.contents and accept.reads_back(before, saved)
     }
 
-    claim if succeeds { accept.keeps_to(draft.only, verdicts) }
+    claim if succeeds { accept.keeps_to(draft.only, saved.verdicts) }
 
-    accepted = draft.redone_for(contents else fail io.error(path, :missing), recordings)
-    verdicts = accepted.verdicts
-    accepted.contents
+    saved = draft.redone_for(contents else fail io.error(path, :missing), recordings)
+    saved.contents
   })
 
-  verdicts
+  saved
 }
 
+// Returns the tests as the file has them afterwards, so that the report can say where they are.
 fn accept_file(
   path: Path,
   recordings: [Recording],
@@ -152,7 +151,7 @@ fn accept_file(
   if is_dry_run {
     for line in report.diff_lines("{path}", before, accepted.contents) { Console.print(line) }
   } else if accepted.contents != before {
-    return save_accepted(path, recordings, Draft { before, only, accepted })
+    return save_accepted(path, recordings, Draft { before, only, accepted }).as_saved()
   } else {
     // An earlier update may have been stopped before its work reached the disk.
     io.sync(path)

@@ -118,6 +118,11 @@ pub fn decide(expected: [Expected], runs: [Output]) -> Outcome {
   if disagreement(in_place) is some(found) { return :refused(:disagree(found)) }
 
   lines = lines_of(proposals[0])
+  prove if not expected.has(:gap) { not lines.has(:gap) } by {
+    prove align.has_no_gap(pairings[0].steps)
+    prove every entry in proposals[0] { entry.expected is :line(_) }
+  }
+
   if expectation.matches_anything(lines) { return :refused(:only_gaps) }
   if not runs.all(run => expectation.matches(lines, run)) {
     panic("every run proposed this expectation, so each should match it")

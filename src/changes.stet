@@ -70,7 +70,6 @@ pub fn are_accepted(expected: [Expected], entries: [Entry], only: Texts) -> Bool
   moved = moved_lines(expected, entries)
   var is_removed = List.filled(expected.size, true)
   for n, entry in entries {
-    invariant is_removed.size == expected.size
     invariant every done in entries[..n] { is_wanted(done, expected, entries, only) }
     invariant every at in 0..expected.size {
       is_removed[at] == not any done in entries[..n] {
@@ -103,7 +102,6 @@ fn moved_lines(expected: [Expected], entries: [Entry]) -> Set<Expected> {
 
   var stays = List.filled(expected.size, false), written = Set<Expected>()
   for n, entry in entries {
-    invariant stays.size == expected.size
     invariant every at in 0..expected.size { stays[at] == stays_at(at, expected, entries[..n]) }
     invariant every line: Expected {
       written.has(line)

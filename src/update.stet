@@ -118,8 +118,9 @@ pub fn decide(expected: [Expected], runs: [Output]) -> Outcome {
   if disagreement(in_place) is some(found) { return :refused(:disagree(found)) }
 
   lines = lines_of(proposals[0])
+
+  // No gap is invented, so a test without one can't be left with only gaps.
   prove if not expected.has(:gap) { not lines.has(:gap) } by {
-    prove align.has_no_gap(pairings[0].steps)
     prove every entry in proposals[0] { entry.expected is :line(_) }
   }
 

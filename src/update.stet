@@ -7,6 +7,7 @@ import ./pairing { Pairing }
 import ./pattern { Pattern, Piece }
 import ./reword
 import ./unchecked
+import ./moves
 
 // A line of the new expectation, and the position of the old line whose place it takes.
 // `lost_star_in` is the first word of that line that has lost an inner star.
@@ -228,9 +229,9 @@ fn propose(
     return List.filled_by(expected.size, i => Entry { expected: expected[i], place: i })
   }
 
-  moved = pairing.moved_lines(expected, output, paired)
+  moved = moves.moved_lines(expected, output, paired)
   has_moved = Set.of(moved.values().filter(i => expected[i].has_star()))
-    .union(pairing.absorbed_lines(expected, output, paired, moved))
+    .union(moves.absorbed_lines(expected, output, paired, moved))
   gone = paired.dropped_lines().difference(has_moved)
   paired.steps.filter_map(step => match step {
     :gap(i) => Entry { expected: :gap, place: i }

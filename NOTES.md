@@ -1,7 +1,11 @@
 # Notes
 
 ## Open questions
-None.
+- **Should a `*` be carried to a line that's like those which a `...` covers?** Today it is, as in
+  REVIEWS.md's `Downloading *`, so only output that varies outside it makes the runs disagree. If
+  `took * ms` has gone from after a `...`, and `test a failed` and `test b failed` are in its place,
+  it becomes `test * failed`. Leaving that test alone would be safer, but would also refuse some
+  honest rewordings.
 
 ## Rules that must always hold
 1. An updated expectation matches every supplied run of its test, however many there are.
@@ -44,8 +48,8 @@ None.
 - A failing line beside a `...` isn't printed elsewhere if all that it matches is a kept line's
   output. If every run does print it elsewhere, varying output in its place is left to the `...`,
   so long as that's unlike the line, and like other lines that a `...` covers.
-- README.md's rule for a line between two `...` only comes first where it applies. A line there
-  that's beside a match, or that goes by position, isn't deleted while the output in its place varies.
+- README.md's rule for a line between two `...` only comes first where it applies. Rule 15 still
+  holds for a line there that's beside a match, or that goes by position.
 - A failing line between two `...` could stand wherever it leaves room for the lines outside them
   that still match, or that are like their replacements. If lines that fail together there have the
   same replacement, the one that's more like it gets it.

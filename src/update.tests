@@ -130,6 +130,12 @@ test "a steady line can take a failing line's place, and leave a varying one to 
   expect after("...;OK", ["x;FAILED (1);{last}", "x;FAILED (2);{last}"]) == "...;{last}"
 }
 
+// And this one.
+test "beside a gap, a wildcard is carried to the output in its line's place" {
+  expect after("...;took * ms", ["test a;test a failed", "test a;test b failed"])
+    == "...;test * failed"
+}
+
 test "runs that differ outside the wildcards are refused" {
   expect after("a", ["b", "c"]) == "(disagree)"
   expect after("a", ["b", "b", "b;c"]) == "(disagree)"

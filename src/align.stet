@@ -63,7 +63,7 @@ pub fn align_near(
   score: fn(Size, Size) -> Int,
 ) -> List<Step> {
   // Between two anchors, the new items are shared out evenly.
-  var guide: List<Size> = [0]
+  var guide: List<Size> = [if anchors.first() is some((0, column)) { column } else { 0 }]
   for (row, column) in anchors + [(old_size, new_size)] {
     start = guide[guide.size - 1]
     rows = row + 1 - guide.size

@@ -90,3 +90,9 @@ test "near its anchors, every item is found, however many new ones come between"
   expect steps.count(step => step is :pair(i, j) and places[i] == j) == places.size
   expect steps.size == new_size
 }
+
+test "the first item can be an anchor, after many new ones" {
+  steps =
+    align_near([(0, 500), (299, 799)], 300, 800, (i, j) => if i + 500 == j { unchanged } else { 1 })
+  expect steps.count(step => step is :pair(i, j) and i + 500 == j) == 300
+}

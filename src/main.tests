@@ -1261,3 +1261,142 @@ test "if the file changes during an update, the headings are for what was saved"
     expect operation > operations_after_last_look
   })
 }
+
+test "output that looks like a wildcard, or can't be seen, is escaped" with scenarios {
+  tests = "# Shows a note.\n$ show\n| title\n# the body\n| 6 in dir\n\n# Counts.\n$ count\n"
+  run = "$ show\n> title\n> 2*3 in C:\\dir\n> ...\n> \x1b[1mnaïve \n$ count\n> \n> 0\n"
+  with_listing(tests, run, run, () => {
+    stdout = """
+      --- a.t
+      +++ a.t
+      @@ -2,7 +2,11 @@
+       $ show
+       | title
+       # the body
+      -| 6 in dir
+      +| 2\\*3 in C:\\\\dir
+      +| \\...
+      +| \\x1b[1mnaïve\\x20
+      \x20
+       # Counts.
+       $ count
+      +|
+      +| 0
+      a.t:2: updated: $ show
+      a.t:8: updated: $ count
+      2 updated, 0 already passing, 0 left alone (dry run: nothing was saved)
+
+      """
+    expect run_command("-n a.t run1") == CommandResult { stdout }
+  })
+}
+
+test "each test gets its own outputs, even if its command is repeated" with scenarios {
+  others = "$ quiet\n| ...\n| ok\n$ crash\n| old\n"
+  first = "$ next\n> 1\n$ flaky\n> ok\n$ next\n> 2\n$ quiet\n$ crash\n> new\n"
+  second = "$ other\n> x\n$ next\n> 1\n$ next\n> 2\n$ flaky\n> ok\n> retrying\n$ quiet\n"
+  with_listing("$ next\n| 0\n$ flaky\n| ok\n$ next\n| 0\n{others}", first, second, () => {
+    stdout = """
+      a.t:1: updated: $ next
+      a.t:3: left alone: $ flaky
+        the runs disagree outside the wildcards
+        run1 needs no more lines
+        run2 needs | retrying
+      a.t:5: updated: $ next
+      a.t:7: left alone: $ quiet
+        only ... would be left, and any output would pass
+      a.t:10: left alone: $ crash
+        run2 doesn't have this command as often as the test file
+      2 updated, 0 already passing, 3 left alone
+
+      """
+    expect run_command("a.t run1 run2") == CommandResult { exit_code: 1, stdout }
+    expect read_file("a.t") == "$ next\n| 1\n$ flaky\n| ok\n$ next\n| 2\n{others}"
+  })
+}
+
+test "in a folder, only the files that are sound, recorded and not hidden change" with scenarios {
+  failing = "$ c\n| old\n"
+  run = "$ c\n> new\n"
+  files: List<(Str, [u8])> = [
+    ("t/a.t", failing),
+    ("t/bad.t", "$ c\nold\n"),
+    ("t/sub/b.t", failing),
+    ("t/unrun.t", failing),
+    ("t/.old/c.t", failing),
+    ("r1/a.t.out", run),
+    ("r1/bad.t.out", run),
+    ("r1/sub/b.t.out", run),
+    ("r1/.old/c.t.out", run),
+  ]
+  scenarios.run(main, autostart: false, files: files, () => {
+    stdout = """
+      t/unrun.t: skipped, since no run recorded it
+      t/a.t:1: updated: $ c
+      t/sub/b.t:1: updated: $ c
+      2 updated, 0 already passing, 0 left alone
+
+      """
+    stderr = "update-expected: t/bad.t:2: a line must begin with \"$ \", \"| \" or \"#\"\n"
+    expect run_command("t r1") == CommandResult { exit_code: 2, stdout, stderr }
+    for (path, before) in files {
+      is_updated = path is "t/a.t" | "t/sub/b.t"
+      expect read_file(path) == if is_updated { "$ c\n| new\n" } else { before.utf8_lossy() }
+    }
+  })
+}
+
+test "a recording that's cut short within a line changes nothing" with scenarios {
+  with_listing("$ c\n| old\n", "$ c\n> new\n", "$ c\n> ne", () => {
+    expect run_command("a.t run1 run2") == CommandResult {
+      exit_code: 2,
+      stdout: "0 updated, 0 already passing, 0 left alone\n",
+      stderr: "update-expected: run2:2: the recording is cut short\n",
+    }
+
+    expect read_file("a.t") == "$ c\n| old\n"
+  })
+}
+
+test "a file keeps its CR LF endings, and its last line gains one" with scenarios {
+  run = "$ greet\n> hello\n> took 3 ms\n> bye\n"
+  with_listing("# Greets.\r\n$ greet\r\n| hi\r\n| took * ms", run, run.replace("3", "4"), () => {
+    expect run_command("a.t run1 run2") == CommandResult {
+      stdout: "a.t:2: updated: $ greet\n1 updated, 0 already passing, 0 left alone\n",
+    }
+
+    expect read_file("a.t") == "# Greets.\r\n$ greet\r\n| hello\r\n| took * ms\r\n| bye\r\n"
+    write_file("later", run.replace("3", "90"))
+    expect run_command("a.t later")
+      == CommandResult { stdout: "0 updated, 1 already passing, 0 left alone\n" }
+  })
+}
+
+test "a * can go to the wrong word, and a recording that's cut between lines looks whole"
+    with scenarios {
+  tests = "$ check\n| ...\n| took * ms\n$ log\n| * INFO ready\n$ cut\n| one\n| two\n"
+  run = "$ check\n> test a\n> test a failed\n$ log\n> v2 2027-01-07 INFO ready\n$ cut\n> one\n"
+  with_listing(tests, run, run.replace("a failed", "b failed"), () => {
+    stdout = """
+      --- a.t
+      +++ a.t
+      @@ -1,8 +1,7 @@
+       $ check
+       | ...
+      -| took * ms
+      +| test * failed
+       $ log
+      -| * INFO ready
+      +| * 2027-01-07 INFO ready
+       $ cut
+       | one
+      -| two
+      a.t:1: updated: $ check
+      a.t:4: updated: $ log
+      a.t:6: updated: $ cut
+      3 updated, 0 already passing, 0 left alone (dry run: nothing was saved)
+
+      """
+    expect run_command("--dry-run a.t run1 run2") == CommandResult { stdout }
+  })
+}

@@ -77,6 +77,13 @@ test "what can't be seen is escaped, and other text is left readable" {
   expect spell(exactly([0xe2, 0x80, 0xae])) == `\xe2\x80\xae`.bytes  // This reverses the text.
 }
 
+test "one byte or character that's unsafe gets all of its line's non-ASCII text escaped" {
+  expect spell(exactly(concat(["café ", [0xff]]))) == `caf\xc3\xa9 \xff`.bytes
+
+  left_to_right_mark: [u8; 3] = [0xe2, 0x80, 0x8e]
+  expect spell(exactly(concat(["é", left_to_right_mark]))) == `\xc3\xa9\xe2\x80\x8e`.bytes
+}
+
 test "any output is spelled as one line of text that reads back the same" (line: List<u8>) {
   text = spell(exactly(line))
   expect parse(text) == exactly(line) and matches(parse(text), line)

@@ -33,11 +33,11 @@ spec fn is_kept(entry: Entry, expected: [Expected]) -> Bool {
 
 spec fn is_replacement(entry: Entry, expected: [Expected], entries: [Entry]) -> Bool {
   old_line(entry, expected) is some(line)
-    and not has_moved(entry.expected, expected, entries)
-    and not has_moved(line, expected, entries)
+    and not is_removed_and_added(entry.expected, expected, entries)
+    and not is_removed_and_added(line, expected, entries)
 }
 
-spec fn has_moved(line: Expected, expected: [Expected], entries: [Entry]) -> Bool {
+spec fn is_removed_and_added(line: Expected, expected: [Expected], entries: [Entry]) -> Bool {
   (any entry in entries { entry.expected == line and not is_kept(entry, expected) })
     and any at in 0..expected.size { expected[at] == line and not stays_at(at, expected, entries) }
 }
@@ -67,7 +67,7 @@ pub fn are_accepted(expected: [Expected], entries: [Entry], only: Texts) -> Bool
   if only.is_empty() { return true }
 
   // A line that moves is removed and added, so it can't vouch for another that shares its place.
-  moved = moved_lines(expected, entries)
+  reordered = removed_and_added(expected, entries)
   var is_removed = List.filled(expected.size, true)
   for n, entry in entries {
     invariant every done in entries[..n] { is_wanted(done, expected, entries, only) }
@@ -80,8 +80,8 @@ pub fn are_accepted(expected: [Expected], entries: [Entry], only: Texts) -> Bool
     if entry.place is some(place) and expected[place] == entry.expected {
       is_removed[place] = false
     } else if entry.place is some(place)
-        and not moved.has(expected[place])
-        and not moved.has(entry.expected) {
+        and not reordered.has(expected[place])
+        and not reordered.has(entry.expected) {
       if not mentions(expected[place], only) and not mentions(entry.expected, only) { return false }
       is_removed[place] = false
     } else if not mentions(entry.expected, only) {
@@ -96,9 +96,12 @@ pub fn are_accepted(expected: [Expected], entries: [Entry], only: Texts) -> Bool
   true
 }
 
-// Returns the lines that are taken out of one place, and written in another.
-fn moved_lines(expected: [Expected], entries: [Entry]) -> Set<Expected> {
-  claim every line: Expected { result.has(line) == has_moved(line, expected, entries) }
+// Returns the lines that are taken out of one place, and written in another. Unlike moves.stet,
+// this goes by the finished update alone, so it has plain lines and rewordings too.
+fn removed_and_added(expected: [Expected], entries: [Entry]) -> Set<Expected> {
+  claim every line: Expected {
+    result.has(line) == is_removed_and_added(line, expected, entries)
+  }
 
   var stays = List.filled(expected.size, false), written = Set<Expected>()
   for n, entry in entries {
@@ -115,17 +118,17 @@ fn moved_lines(expected: [Expected], entries: [Entry]) -> Set<Expected> {
     }
   }
 
-  var moved = Set<Expected>()
+  var found = Set<Expected>()
   for at, line in expected {
     invariant every other: Expected {
-      moved.has(other)
+      found.has(other)
         == (written.has(other) and any i in 0..at { expected[i] == other and not stays[i] })
     }
 
-    if not stays[at] and written.has(line) { moved.add(line) }
+    if not stays[at] and written.has(line) { found.add(line) }
   }
 
-  moved
+  found
 }
 
 fn mentions(line: Expected, only: Texts) -> Bool {

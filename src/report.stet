@@ -42,7 +42,7 @@ pub fn describe(file: Str, test_case: Test, verdict: Verdict, runs: [Text]) -> L
         + "so edit it by hand",
       "  {test_file.expected_line(test_case.expected[at]).utf8_lossy()}",
     ]
-    :decided(:refused(:moved(at))) => [
+    :decided(:refused(:left_unchecked(at))) => [
       heading,
       "  this line has moved to where only ... would cover it, so edit it by hand",
       "  {test_file.expected_line(test_case.expected[at]).utf8_lossy()}",

@@ -3,11 +3,11 @@
 import ./align
 import ./expectation { Expected, Output }
 import ./likeness
+import ./moves { Moves }
 import ./pairing { Pairing }
 import ./pattern { Pattern, Piece }
 import ./reword
 import ./unchecked
-import ./moves
 
 // A line of the new expectation, and the position of the old line whose place it takes.
 // `lost_star_in` is the first word of that line that has lost an inner star.
@@ -17,10 +17,10 @@ pub type Outcome = passes | updated(List<Entry>) | refused(Refusal)
 
 pub type Refusal =
   | disagree(Disagreement)
-  | lost(Size)     // This expected line is between gaps, and nothing like it was printed.
-  | unclear(Size)  // This one is between gaps, and none of the lines like it stands out.
-  | moved(Size)    // This one is still printed, but only a gap would cover it.
-  | only_gaps      // The test would pass whatever is printed.
+  | lost(Size)            // This expected line is between gaps, and nothing like it was printed.
+  | unclear(Size)         // This one is between gaps, and none of the lines like it stands out.
+  | left_unchecked(Size)  // This one is still printed, but only a gap would cover it.
+  | only_gaps             // The test would pass whatever is printed.
 
 // The first line that the first run and another one need to be different. None means no more lines.
 // `lost_star_in` is about the first run's line.
@@ -65,8 +65,8 @@ pub fn decide(expected: [Expected], runs: [Output]) -> Outcome {
     }
   }
 
-  // A line that's said to have moved is a check that every run still prints.
-  claim if result is :refused(:moved(at)) {
+  // A line that's said to be left unchecked is a check that every run still prints.
+  claim if result is :refused(:left_unchecked(at)) {
     unchecked.is_check(expected[at]) and every run in runs {
       any printed in run { unchecked.fits_line(expected[at], printed) }
     }
@@ -96,7 +96,7 @@ pub fn decide(expected: [Expected], runs: [Output]) -> Outcome {
   // Runs that are the same never disagree, and every other refusal needs a gap. So a failing test
   // with no gap is always updated if its runs are the same.
   claim if result is :refused(:disagree(found)) { runs[found.other_run] != runs[0] }
-  claim if result is :refused(:lost(_) | :unclear(_) | :moved(_) | :only_gaps) {
+  claim if result is :refused(:lost(_) | :unclear(_) | :left_unchecked(_) | :only_gaps) {
     expected.has(:gap)
   }
 
@@ -135,7 +135,9 @@ pub fn decide(expected: [Expected], runs: [Output]) -> Outcome {
     panic("an update should keep every gap, and invent no wildcard")
   }
 
-  if unchecked.first_line(expected, lines, runs) is some(at) { return :refused(:moved(at)) }
+  if unchecked.first_line(expected, lines, runs) is some(at) {
+    return :refused(:left_unchecked(at))
+  }
 
   proof {
     if every line in expected { expectation.is_plain(line) } {
@@ -229,20 +231,18 @@ fn propose(
     return List.filled_by(expected.size, i => Entry { expected: expected[i], place: i })
   }
 
-  moved = moves.moved_lines(expected, output, paired)
-  has_moved = Set.of(moved.values().filter(i => expected[i].has_star()))
-    .union(moves.absorbed_lines(expected, output, paired, moved))
-  gone = paired.dropped_lines().difference(has_moved)
+  Moves { relocated, took_stars_along } = moves.find(expected, output, paired)
+  gone = paired.dropped_lines().difference(took_stars_along)
   paired.steps.filter_map(step => match step {
     :gap(i) => Entry { expected: :gap, place: i }
     :dropped(_) => none
     :inserted(j) => Entry {
-      expected: moved_or_exact(expected, moved.get(j), output[j]),
+      expected: relocated_or_exact(expected, relocated.get(j), output[j]),
       place: none,
     }
     :pair(i, j) if expected[i].matches_line(output[j]) => Entry { expected: expected[i], place: i }
-    :pair(i, j) if moved.has(j) or has_moved.has(i) => Entry {
-      expected: moved_or_exact(expected, moved.get(j), output[j]),
+    :pair(i, j) if relocated.has(j) or took_stars_along.has(i) => Entry {
+      expected: relocated_or_exact(expected, relocated.get(j), output[j]),
       place: i,
     }
     :pair(i, j) => {
@@ -262,8 +262,8 @@ fn gone_beside(expected: [Expected], at: Size, gone: Set<Size>) -> List<[Piece]>
   expected[start..at].map(line => line.pieces()) + expected[at + 1..end].map(line => line.pieces())
 }
 
-fn moved_or_exact(expected: [Expected], moved_from: Size?, line: [u8]) -> Expected {
-  if moved_from is some(i) { expected[i] } else { :line(pattern.exactly(line)) }
+fn relocated_or_exact(expected: [Expected], from: Size?, line: [u8]) -> Expected {
+  if from is some(i) { expected[i] } else { :line(pattern.exactly(line)) }
 }
 
 fn disagreement(proposals: [List<Entry>]) -> Disagreement? {

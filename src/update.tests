@@ -13,7 +13,7 @@ fn after(expected: Str, runs: [Str]) -> Text {
     :refused(:disagree(_)) => "(disagree)"
     :refused(:lost(_)) => "(lost)"
     :refused(:unclear(_)) => "(unclear)"
-    :refused(:moved(_)) => "(moved)"
+    :refused(:left_unchecked(_)) => "(left unchecked)"
     :refused(:only_gaps) => "(only gaps)"
   }
 }
@@ -73,7 +73,7 @@ test "a plain line that has moved doesn't get the wildcard of the line whose pla
 
 test "a line that has moved into a gap doesn't leave its wildcard to another" {
   runs = ["failed: 0;a;b;passed: 1;x y", "failed: 0;a;b;passed: 2;x y"]
-  expect after("passed: *;a;b;...", runs) == "(moved)"
+  expect after("passed: *;a;b;...", runs) == "(left unchecked)"
   expect after("passed: *;a;b;...;* *", runs) == "failed: 0;a;b;...;* *"
 }
 
@@ -117,7 +117,7 @@ test "the rules for a line between gaps, or one that every run prints elsewhere,
 
   runs = ["OK;a;b;test a;test b", "OK;a;b;test c;test d"]
   expect after("a;b;...;OK", runs) == "OK;a;b;..."
-  expect after("...;a;b;...;OK", runs) == "(moved)"
+  expect after("...;a;b;...;OK", runs) == "(left unchecked)"
 
   // It isn't printed elsewhere if some run lacks it, or if that's another line's output.
   expect after("...;a;b;...;OK", [runs[0], runs[1].replace("OK", "x")]) == "(disagree)"
@@ -248,7 +248,8 @@ test "lines that fail together all get their replacements, or the test is left a
 test "a line that has moved doesn't take the replacement for a check between gaps" {
   expected = "PASS *;a;b;...;PASS sort;..."
   expect after(expected, ["a;b;PASS eval 1;PASS Sort;PASS export 2"]) == "a;b;...;PASS Sort;..."
-  expect outcome_of(expected, ["a;b;PASS eval;PASS Sort;PASS export"]) == :refused(:moved(0))
+  expect outcome_of(expected, ["a;b;PASS eval;PASS Sort;PASS export"])
+    == :refused(:left_unchecked(0))
 }
 
 test "a line that's beside a match or a single gap needs no term of its own" {
@@ -289,7 +290,7 @@ test "the rules hold for any expectation and runs" (
     :refused(:disagree(_)) => expect runs.any(run => run != runs[0])
     :refused(:lost(at) | :unclear(at)) =>
       expect passing == 0 and expected[..at].has(:gap) and expected[at + 1..].has(:gap)
-    :refused(:moved(at)) => {
+    :refused(:left_unchecked(at)) => {
       expect passing == 0 and expected.has(:gap)
       expect runs.all(run => run.any(line => expected[at].matches_line(line)))
     }
@@ -425,16 +426,16 @@ test "a check can be swapped beside a match" {
 }
 
 test "a check isn't lost to a gap that it has moved into" {
-  expect after("took * ms;a;b;...", ["a;b;took 1 ms", "a;b;took 2 ms"]) == "(moved)"
-  expect outcome_of("a;...;b;total 3;...", ["a;total 3;b"]) == :refused(:moved(3))
-  expect outcome_of("gone;x;y;a;b;c;...", ["a;b;c;y;x"]) == :refused(:moved(1))
+  expect after("took * ms;a;b;...", ["a;b;took 1 ms", "a;b;took 2 ms"]) == "(left unchecked)"
+  expect outcome_of("a;...;b;total 3;...", ["a;total 3;b"]) == :refused(:left_unchecked(3))
+  expect outcome_of("gone;x;y;a;b;c;...", ["a;b;c;y;x"]) == :refused(:left_unchecked(1))
 }
 
 test "a moved line only counts if it has more than wildcards and blanks" {
   (line, printed) = each(("", ""), ("*", "x"), ("* *", "x y"), (" *\t*", " x\ty"), (`\x20`, " "))
   expect after("{line};a 1 2;b 1 2;...", ["a 1 2;b 1 2;{printed}"]) == "a 1 2;b 1 2;..."
-  expect after(`\*;a;b;...`, ["a;b;*"]) == "(moved)"
-  expect after(`\...;a;b;...`, ["a;b;..."]) == "(moved)"
+  expect after(`\*;a;b;...`, ["a;b;*"]) == "(left unchecked)"
+  expect after(`\...;a;b;...`, ["a;b;..."]) == "(left unchecked)"
 }
 
 test "a moved line is only left unchecked if that's so in every run" {
@@ -443,7 +444,8 @@ test "a moved line is only left unchecked if that's so in every run" {
   expect after("took * ms;a;b;...", runs.map(run => run[..])) == "a;b;..."
 
   expected = "took * ms;a;b;...;took 1 ms"
-  expect after(expected, ["a;b;took 2 ms;took 1 ms", "a;b;took 3 ms;took 1 ms"]) == "(moved)"
+  expect after(expected, ["a;b;took 2 ms;took 1 ms", "a;b;took 3 ms;took 1 ms"])
+    == "(left unchecked)"
   expect after(expected, ["a;b;took 2 ms;took 1 ms", "a;b;took 1 ms;took 1 ms"])
     == "a;b;...;took 1 ms"
 }

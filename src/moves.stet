@@ -4,7 +4,7 @@
 // the answers can differ for one line:
 // - `relocated_lines`: in one run, which failing lines get a new place that they match?
 // - `absorbed_lines`: which lines with a star get none, since a broader line covers their output?
-// - `pairing.printed_elsewhere`: which failing lines does every run print, even under a gap? This
+// - `edges.printed_elsewhere`: which failing lines does every run print, even under a gap? This
 //   is asked before any line gets a new place, and only matters beside a gap.
 // - `unchecked.first_line`: once the runs agree, which line would only a gap cover? That refuses
 //   the update, as `Refusal.left_unchecked`.

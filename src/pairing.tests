@@ -7,8 +7,11 @@ fn paired(expected: Str, runs: [Str]) -> Pairing {
 
 test "a failing line goes with the line that it resembles" {
   expect paired("Total: 3", ["hello;Total is 3"]).steps == [:inserted(0), :pair(0, 1)]
-  expect paired("...;Total: 3;...", ["a;Total is 3;b"])
-    == Pairing { steps: [:gap(0), :pair(1, 1), :gap(2)], lost: none, reserved: Set.of([Size(1)]) }
+  expect paired("...;Total: 3;...", ["a;Total is 3;b"]) == Pairing {
+    steps: [:gap(0), :pair(1, 1), :gap(2)],
+    unplaced: none,
+    reserved: Set.of([Size(1)]),
+  }
 }
 
 test "a wildcard goes with the line that varies" {
@@ -19,6 +22,6 @@ test "a wildcard goes with the line that varies" {
 
 test "a line between gaps that resembles nothing is lost" {
   expect paired("...;PASS;...", ["a;FAIL;b"])
-    == Pairing { steps: [:gap(0), :dropped(1), :gap(2)], lost: 1 }
-  expect paired("...;result;PASS;...", ["a;result;FAIL;b"]).lost is none
+    == Pairing { steps: [:gap(0), :dropped(1), :gap(2)], unplaced: 1 }
+  expect paired("...;result;PASS;...", ["a;result;FAIL;b"]).unplaced is none
 }

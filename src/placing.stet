@@ -10,9 +10,9 @@ import ./terms
 pub type Replacements = Map<Size, Size?>
 
 // The steps of an alignment, cut before and after the gaps.
-pub data Block { steps: [Step], is_loose: Bool }
+data Block { steps: [Step], is_loose: Bool }
 
-pub fn blocks_of(expected: [Expected], output: [List<u8>], steps: [Step]) -> List<Block> {
+fn blocks_of(expected: [Expected], output: [List<u8>], steps: [Step]) -> List<Block> {
   claim if align.has_no_gap(steps) {
     every block in result { not block.is_loose and align.has_no_gap(block.steps) }
   }
@@ -31,7 +31,7 @@ pub fn is_settled(step: Step, expected: [Expected], output: [List<u8>]) -> Bool 
 }
 
 // The positions of the block's lines in the expectation.
-pub fn Block.lines(self) -> List<Size> { @steps.filter_map(step => step.old_item()) }
+fn Block.lines(self) -> List<Size> { @steps.filter_map(step => step.old_item()) }
 
 // A loose line can stand wherever it leaves room for the lines that `steps` has outside the loose
 // blocks. That may be more than its gaps take in `steps`, if those lines match in several places.
@@ -84,9 +84,31 @@ fn line_for(step: Step, expected: [Expected], output: [List<u8>]) -> Expected? {
   }
 }
 
+// Drops the lines of each loose block that can't be placed, and also returns the first of them.
+pub fn drop_unplaced(
+  expected: [Expected],
+  output: [List<u8>],
+  steps: [Step],
+  replacements: Replacements,
+) -> (List<Step>, Size?) {
+  claim if align.has_no_gap(steps) { align.has_no_gap(result.0) and result.1 is none }
+
+  var placed = List<Step>(), unplaced: Size? = none
+  for block in blocks_of(expected, output, steps) {
+    if block.is_loose and not block.is_placed(replacements) {
+      unplaced = unplaced else block.lines()[0]
+      placed.append(block.lines().map(i => Step.dropped(i)))
+    } else {
+      placed.extend(block.steps)
+    }
+  }
+
+  (placed, unplaced)
+}
+
 // One replacement is enough to give the block's other lines a position. But if the replacements
 // were printed in another order, one is left out, and a check would be swapped for another.
-pub fn Block.is_placed(self, replacements: Replacements) -> Bool {
+fn Block.is_placed(self, replacements: Replacements) -> Bool {
   needed = @lines().filter_map(i => replacements.get(i) else none)
   paired = Set.of(@steps.filter_map(step => if step is :pair(_, j) { j } else { none }))
   not needed.is_empty() and needed.all(j => paired.has(j))

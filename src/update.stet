@@ -181,7 +181,7 @@ pub fn lines_of(entries: [Entry]) -> List<Expected> { entries.map(entry => entry
 
 // With no output at all, the reason that's given is that only gaps would be left.
 fn unplaced_line(expected: [Expected], runs: [Output], pairings: [Pairing]) -> Refusal? {
-  at = try pairings.filter_map(each => each.lost).min()
+  at = try pairings.filter_map(each => each.unplaced).min()
   if runs.all(run => run.is_empty()) { return none }
 
   has_alike = runs.any(run => run.any(line => likeness.is_alike(expected[at].pieces(), line)))
@@ -192,14 +192,16 @@ fn unplaced_line(expected: [Expected], runs: [Output], pairings: [Pairing]) -> R
 fn one_suits_all(proposals: [List<Entry>], runs: [Output], pairings: [Pairing]) -> Bool {
   for n, proposal in proposals {
     lines = lines_of(proposal)
-    if pairings[n].lost is none and runs.all(run => expectation.matches(lines, run)) { return true }
+    if pairings[n].unplaced is none and runs.all(run => expectation.matches(lines, run)) {
+      return true
+    }
   }
 
   false
 }
 
 fn passed_over(output: [List<u8>], paired: Pairing) -> List<Entry> {
-  paired.passed_over.map(j => Entry { expected: :line(pattern.exactly(output[j])), place: none })
+  paired.must_agree.map(j => Entry { expected: :line(pattern.exactly(output[j])), place: none })
 }
 
 // Returns the lines of output that go with each expected line.

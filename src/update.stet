@@ -107,25 +107,36 @@ pub fn decide(expected: [Expected], runs: [Output]) -> Outcome {
   proposals =
     List.filled_by(runs.size, run => propose(expected, runs[run], pairings[run], partners))
   unplaced = unplaced_line(expected, runs, pairings)
-  if disagreement(proposals) is some(found)
+
+  // These are the reasons to leave a test alone, in order. Only the first that applies is reported.
+  // Every run may print a replacement that only stands out in some, which is no disagreement.
+  if disagreement_in_proposals(proposals) is some(found)
       and (unplaced is none or not one_suits_all(proposals, runs, pairings)) {
     return :refused(:disagree(found))
   }
 
   if unplaced is some(refusal) { return :refused(refusal) }
+  if disagreement_in_gaps(runs, pairings) is some(found) { return :refused(:disagree(found)) }
 
-  // A line that has gone is only deleted if the runs agree on the output in its place.
-  in_place = List.filled_by(runs.size, run => passed_over(runs[run], pairings[run]))
-  if disagreement(in_place) is some(found) { return :refused(:disagree(found)) }
-
-  lines = lines_of(proposals[0])
-
-  // No gap is invented, so a test without one can't be left with only gaps.
-  prove if not expected.has(:gap) { not lines.has(:gap) } by {
-    prove every entry in proposals[0] { entry.expected is :line(_) }
+  lines = checked_lines(proposals[0], expected, runs)
+  if expectation.matches_anything(lines) { return :refused(:only_gaps) }
+  if unchecked.first_line(expected, lines, runs) is some(at) {
+    return :refused(:left_unchecked(at))
   }
 
-  if expectation.matches_anything(lines) { return :refused(:only_gaps) }
+  :updated(proposals[0])
+}
+
+// Returns the lines that every run has proposed. If these checks fail, that's a bug in the program.
+fn checked_lines(agreed: [Entry], expected: [Expected], runs: [Output]) -> List<Expected> {
+  claim result == lines_of(agreed) and every run in runs { expectation.fits(result, 0, run, 0) }
+  claim result.count_of(:gap) == expected.count_of(:gap)
+  claim expectation.star_count(result) <= expectation.star_count(expected)
+  claim if every line in expected { expectation.is_plain(line) } {
+    every run in runs { run == runs[0] }
+  }
+
+  lines = lines_of(agreed)
   if not runs.all(run => expectation.matches(lines, run)) {
     panic("every run proposed this expectation, so each should match it")
   }
@@ -133,10 +144,6 @@ pub fn decide(expected: [Expected], runs: [Output]) -> Outcome {
   if lines.count(line => line is :gap) != expected.count(line => line is :gap)
       or expectation.star_count(lines) > expectation.star_count(expected) {
     panic("an update should keep every gap, and invent no wildcard")
-  }
-
-  if unchecked.first_line(expected, lines, runs) is some(at) {
-    return :refused(:left_unchecked(at))
   }
 
   proof {
@@ -151,7 +158,7 @@ pub fn decide(expected: [Expected], runs: [Output]) -> Outcome {
     }
   }
 
-  :updated(proposals[0])
+  lines
 }
 
 // A line is an old one, or was written for a line of the output. Then it only has a wildcard if the
@@ -188,7 +195,7 @@ fn unplaced_line(expected: [Expected], runs: [Output], pairings: [Pairing]) -> R
   if has_alike { :unclear(at) } else { :lost(at) }
 }
 
-// Every run may print a replacement that only stands out in some of them. That's no disagreement.
+// Whether some run has placed all of its lines, and proposes what every run matches.
 fn one_suits_all(proposals: [List<Entry>], runs: [Output], pairings: [Pairing]) -> Bool {
   for n, proposal in proposals {
     lines = lines_of(proposal)
@@ -198,10 +205,6 @@ fn one_suits_all(proposals: [List<Entry>], runs: [Output], pairings: [Pairing]) 
   }
 
   false
-}
-
-fn passed_over(output: [List<u8>], paired: Pairing) -> List<Entry> {
-  paired.must_agree.map(j => Entry { expected: :line(pattern.exactly(output[j])), place: none })
 }
 
 // Returns the lines of output that go with each expected line.
@@ -268,7 +271,7 @@ fn relocated_or_exact(expected: [Expected], from: Size?, line: [u8]) -> Expected
   if from is some(i) { expected[i] } else { :line(pattern.exactly(line)) }
 }
 
-fn disagreement(proposals: [List<Entry>]) -> Disagreement? {
+fn disagreement_in_proposals(proposals: [List<Entry>]) -> Disagreement? {
   claim (result is none) == every each in proposals { lines_of(each) == lines_of(proposals[0]) }
   claim if result is some(found) {
     found.other_run < proposals.size
@@ -278,16 +281,41 @@ fn disagreement(proposals: [List<Entry>]) -> Disagreement? {
   first = lines_of(proposals[0])
   for other_run in 1..proposals.size {
     other = lines_of(proposals[other_run])
-    for at in 0..max(first.size, other.size) {
-      if first.get(at) != other.get(at) {
-        return Disagreement {
-          other_run,
-          first_needs: first.get(at),
-          other_needs: other.get(at),
-          lost_star_in: proposals[0].get(at)?.lost_star_in,
-        }
-      }
+    at = first_difference(first, other) else continue
+    return Disagreement {
+      other_run,
+      first_needs: first.get(at),
+      other_needs: other.get(at),
+      lost_star_in: proposals[0].get(at)?.lost_star_in,
     }
+  }
+
+  none
+}
+
+// Compares the output that the runs must agree on, though a gap takes it and nothing proposes it.
+fn disagreement_in_gaps(runs: [Output], pairings: [Pairing]) -> Disagreement? {
+  first = exact_lines(runs[0], pairings[0].must_agree)
+  for other_run in 1..runs.size {
+    other = exact_lines(runs[other_run], pairings[other_run].must_agree)
+    at = first_difference(first, other) else continue
+    return Disagreement { other_run, first_needs: first.get(at), other_needs: other.get(at) }
+  }
+
+  none
+}
+
+fn exact_lines(output: [List<u8>], positions: [Size]) -> List<Expected> {
+  positions.map(j => Expected.line(pattern.exactly(output[j])))
+}
+
+fn first_difference(first: [Expected], other: [Expected]) -> Size? {
+  claim (result is none) == (first == other)
+
+  for at in 0..max(first.size, other.size) {
+    invariant at <= min(first.size, other.size) and every i in 0..at { first[i] == other[i] }
+
+    if first.get(at) != other.get(at) { return at }
   }
 
   none

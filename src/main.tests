@@ -11,17 +11,43 @@ const updated_greet = "# Greets.\n$ greet\n| Hi\n| took * ms\n$ version\n| 1\n"
 const first_run = "$ greet\n> Hi\n> took 3 ms\n$ version\n> 1\n"
 const second_run = "$ greet\n> Hi\n> took 4 ms\n$ version\n> 1\n"
 
-fn with_tool(scene: fn()) {
-  scenarios.run(
-    main,
-    autostart: false,
-    files: [("a.t", greet), ("r1", first_run), ("r2", second_run)],
+// Runs the scene on a machine that has these files, and the command.
+fn with_files(files: [(Str, [u8])], scene: fn()) {
+  scenarios.run(main, autostart: false, files: files, scene)
+}
+
+fn with_two_runs(tests: Str, first: Str, second: Str, scene: fn()) {
+  with_files([("a.t", tests), ("run1", first), ("run2", second)], scene)
+}
+
+// Each test is a command, its expected lines, and the lines that each of two runs prints.
+fn with_tests(tests: [(Str, Str, Str, Str)], scene: fn()) {
+  with_two_runs(
+    file_of("|", tests.map(((command, expected, _, _)) => (command, expected))),
+    file_of(">", tests.map(((command, _, first, _)) => (command, first))),
+    file_of(">", tests.map(((command, _, _, second)) => (command, second))),
     scene,
   )
 }
 
+// Returns a test file if the marker is |, or a recording if it's >. Each test is a command and its
+// lines, which have semicolons between them.
+fn file_of(marker: Str, tests: [(Str, Str)]) -> Text {
+  var file = ""
+  for (command, lines) in tests {
+    file.add("$ {command}\n")
+    for line in lines.split(';') { file.add("{marker} {line}\n") }
+  }
+
+  file
+}
+
+fn with_greet(scene: fn()) {
+  with_files([("a.t", greet), ("r1", first_run), ("r2", second_run)], scene)
+}
+
 test "a failing test is updated, and then it passes" with scenarios {
-  with_tool(() => {
+  with_greet(() => {
     expect run_command("a.t r1 r2") == CommandResult {
       stdout: "a.t:2: updated: $ greet\n1 updated, 1 already passing, 0 left alone\n",
     }
@@ -33,7 +59,7 @@ test "a failing test is updated, and then it passes" with scenarios {
 }
 
 test "a test whose runs disagree is reported, and the others are still updated" with scenarios {
-  with_tool(() => {
+  with_greet(() => {
     write_file("r3", second_run.replace("> 1", "> 2\x1b"))
     stdout = """
       a.t:2: updated: $ greet
@@ -50,7 +76,7 @@ test "a test whose runs disagree is reported, and the others are still updated" 
 }
 
 test "each other reason to leave a test alone is reported" with scenarios {
-  with_tool(() => {
+  with_greet(() => {
     write_file("b.t", "$ a\n| ...\n| PASS\n| ...\n$ b\n| ...\n| ok\n$ c\n")
     write_file("r", "$ a\n> FAIL\n$ b\n")
     stdout = """
@@ -69,7 +95,7 @@ test "each other reason to leave a test alone is reported" with scenarios {
 }
 
 test "a dry run shows the change and saves nothing" with scenarios {
-  with_tool(() => {
+  with_greet(() => {
     stdout = """
       --- a.t
       +++ a.t
@@ -91,7 +117,7 @@ test "a dry run shows the change and saves nothing" with scenarios {
 }
 
 test "a dry run reports runs that all fail and differ, and shows no change" with scenarios {
-  with_tool(() => {
+  with_greet(() => {
     write_file("r3", second_run.replace("ms\n", "ms\n> bye\n"))
     stdout = """
       a.t:2: left alone: $ greet
@@ -111,7 +137,7 @@ fn expect_error(arguments: Str, message: Str) {
 }
 
 test "input that's missing or malformed changes nothing" with scenarios {
-  with_tool(() => {
+  with_greet(() => {
     write_file("cut", "$ greet\n> H")
     expect_error("x.t r1", "x.t: no such file or folder")
     expect_error("a.t r1 r9", "r9: no such file or folder")
@@ -134,7 +160,7 @@ fn with_suite(scene: fn()) {
     ("tests/data.txt", "junk"),
     ("tests/.git/b.t", "junk"),
   ]
-  scenarios.run(main, autostart: false, files: files, scene)
+  with_files(files, scene)
 }
 
 test "a folder of tests is updated from folders of recordings" with scenarios {
@@ -187,7 +213,7 @@ fn Damage.inflict(self, folder: Path, name: Str) {
 // Each of three folders has a failing test, and `scene` is given the two that aren't damaged.
 fn with_each_damage(scene: fn([Str])) {
   folders: [Str] = ["a", "b", "c"]
-  scenarios.run(main, autostart: false, () => {
+  with_files([], () => {
     for folder in folders {
       write_file("tests/{folder}/x.t", greet)
       write_file("one/{folder}/x.t.out", first_run)
@@ -235,31 +261,15 @@ test "the wrong folders are refused" with scenarios {
 }
 
 test "whatever fails, the file is the old one or the new one" with scenarios {
-  with_tool(() => check_all_or_nothing("a.t r1 r2"))
+  with_greet(() => check_all_or_nothing("a.t r1 r2"))
 }
 
 test "two updates at once act as if one ran after the other" with scenarios {
-  with_tool(() => {
+  with_greet(() => {
     write_file("r3", "$ version\n> 2\n")
     write_file("r4", "$ greet\n> Hi\n")
     check_concurrent("a.t r3", "a.t r4")
   })
-}
-
-// A test that checks some lines of a listing, and ignores the rest.
-fn listing_test(lines: [Str]) -> Text {
-  "$ check\n| ...\n{lines.map(line => "| {line}\n").join("")}| ...\n"
-}
-
-fn listing_run(lines: [Str]) -> Text { "$ check\n{lines.map(line => "> {line}\n").join("")}" }
-
-fn with_listing(tests: Str, first: Str, second: Str, scene: fn()) {
-  scenarios.run(
-    main,
-    autostart: false,
-    files: [("a.t", tests), ("run1", first), ("run2", second)],
-    scene,
-  )
 }
 
 fn expect_replaced(failing: Str, replacement: Str) {
@@ -278,7 +288,7 @@ fn expect_replaced(failing: Str, replacement: Str) {
     """
   expect run_command("--dry-run a.t run1 run2") == CommandResult { stdout }
   expect run_command("a.t run1 run2").exit_code == 0
-  expect read_file("a.t") == listing_test([replacement])
+  expect read_file("a.t") == file_of("|", [("check", "...;{replacement};...")])
 }
 
 const sort_left_alone = """
@@ -289,59 +299,61 @@ const sort_left_alone = """
   """
 
 test "a check on one line of a listing stays with that line" with scenarios {
-  run = listing_run(["PASS eval", "FAIL sort", "PASS export"])
-  with_listing(listing_test(["PASS sort"]), run, run, () => {
+  run = "PASS eval;FAIL sort;PASS export"
+  with_tests([("check", "...;PASS sort;...", run, run)], () => {
     expect_replaced("PASS sort", "FAIL sort")
   })
 }
 
 test "a check on a listing keeps its wildcard, wherever each run prints its line" with scenarios {
-  with_listing(
-    listing_test(["test sort ok in * ms"]),
-    listing_run(["test parse ok in 3 ms", "test sort: FAILED in 7 ms", "test export ok in 4 ms"]),
-    listing_run(["test export ok in 5 ms", "test parse ok in 2 ms", "test sort: FAILED in 9 ms"]),
-    () => expect_replaced("test sort ok in * ms", "test sort: FAILED in * ms"),
-  )
+  first = "test parse ok in 3 ms;test sort: FAILED in 7 ms;test export ok in 4 ms"
+  second = "test export ok in 5 ms;test parse ok in 2 ms;test sort: FAILED in 9 ms"
+  with_tests([("check", "...;test sort ok in * ms;...", first, second)], () => {
+    expect_replaced("test sort ok in * ms", "test sort: FAILED in * ms")
+  })
 }
 
 test "a check on a listing follows a name whose case has changed" with scenarios {
-  run = listing_run(["Checked parse: clean", "Checked Search: clean", "Checked upload: clean"])
-  with_listing(listing_test(["Checking search: clean"]), run, run, () => {
+  run = "Checked parse: clean;Checked Search: clean;Checked upload: clean"
+  with_tests([("check", "...;Checking search: clean;...", run, run)], () => {
     expect_replaced("Checking search: clean", "Checked Search: clean")
   })
 }
 
 test "a check on a line that has gone from a listing is left alone" with scenarios {
-  check = listing_test(["PASS sort"])
-  run = listing_run(["PASS eval", "PASS export", "PASS upload"]) + "$ greet\n> hello\n"
-  with_listing(check + "$ greet\n| hi\n", run, run, () => {
+  check = file_of("|", [("check", "...;PASS sort;...")])
+  run = file_of(">", [("check", "PASS eval;PASS export;PASS upload"), ("greet", "hello")])
+  with_two_runs(check + "$ greet\n| hi\n", run, run, () => {
     expect run_command("a.t run1 run2") == CommandResult {
       exit_code: 1,
       stdout: "{sort_left_alone}a.t:5: updated: $ greet\n1 updated, 0 already passing, 1 left alone\n",
     }
 
     expect read_file("a.t") == check + "$ greet\n| hello\n"
-    write_file("old", listing_run(["PASS eval", "PASS sort"]) + "$ greet\n> hello\n")
+    write_file("old", file_of(">", [("check", "PASS eval;PASS sort"), ("greet", "hello")]))
     expect run_command("a.t old")
       == CommandResult { stdout: "0 updated, 2 already passing, 0 left alone\n" }
   })
 }
 
 test "a check that two lines of a listing could replace is left alone" with scenarios {
-  run = listing_run(["PASS export", "FAIL sort"])
-  with_listing(listing_test(["PASS sort"]), run, run, () => {
+  tests = file_of("|", [("check", "...;PASS sort;...")])
+  run = file_of(">", [("check", "PASS export;FAIL sort")])
+  with_two_runs(tests, run, run, () => {
     stdout = "{sort_left_alone}0 updated, 0 already passing, 1 left alone\n"
     expect run_command("a.t run1 run2") == CommandResult { exit_code: 1, stdout }
-    expect read_file("a.t") == listing_test(["PASS sort"])
+    expect read_file("a.t") == tests
   })
 }
 
 test "the report on a listing quotes the first check, and says if any line is like it"
     with scenarios {
-  tests = listing_test(["PASS sort", "PASS merge"]) + "$ remote\n| ...\n| PASS sort\n| ...\n"
-  run = listing_run(["PASS eval", "PASS cache", "PASS upload"])
-    + "$ remote\n> connecting\n> timed out\n"
-  with_listing(tests, run, run, () => {
+  tests = file_of("|", [("check", "...;PASS sort;PASS merge;..."), ("remote", "...;PASS sort;...")])
+  run = file_of(">", [
+    ("check", "PASS eval;PASS cache;PASS upload"),
+    ("remote", "connecting;timed out"),
+  ])
+  with_two_runs(tests, run, run, () => {
     rest = """
       a.t:6: left alone: $ remote
         this line is between two ..., and nothing like it was printed, so edit it by hand
@@ -357,8 +369,8 @@ test "the report on a listing quotes the first check, and says if any line is li
 
 test "a check on a listing that's now empty isn't deleted" with scenarios {
   tests = "$ check\n| start\n| ...\n| PASS sort\n| ...\n| end\n"
-  run = listing_run(["start", "end"])
-  with_listing(tests, run, run, () => {
+  run = file_of(">", [("check", "start;end")])
+  with_two_runs(tests, run, run, () => {
     expect run_command("a.t run1 run2").exit_code == 1
     expect read_file("a.t") == tests
   })
@@ -375,15 +387,17 @@ fn moved_report(command: Str, line: Str) -> Text {
 
 test "a check that has moved to where only a gap would cover it is left alone" with scenarios {
   check = "$ check\n| Starting\n| ...\n| 12 passed\n| 0 failed\n"
-  greeting = "$ greet\n> hello\n"
-  run = listing_run(["Starting", "test a", "test b", "0 failed", "12 passed"]) + greeting
-  with_listing(check + "$ greet\n| hi\n", run, run, () => {
+  run = file_of(">", [("check", "Starting;test a;test b;0 failed;12 passed"), ("greet", "hello")])
+  with_two_runs(check + "$ greet\n| hi\n", run, run, () => {
     rest = "a.t:6: updated: $ greet\n1 updated, 0 already passing, 1 left alone\n"
     expect run_command("a.t run1 run2")
       == CommandResult { exit_code: 1, stdout: moved_report("check", "0 failed") + rest }
     expect read_file("a.t") == check + "$ greet\n| hello\n"
 
-    write_file("old", listing_run(["Starting", "test a", "12 passed", "0 failed"]) + greeting)
+    write_file("old", file_of(">", [
+      ("check", "Starting;test a;12 passed;0 failed"),
+      ("greet", "hello"),
+    ]))
     expect run_command("a.t old")
       == CommandResult { stdout: "0 updated, 2 already passing, 0 left alone\n" }
   })
@@ -392,7 +406,7 @@ test "a check that has moved to where only a gap would cover it is left alone" w
 test "the report quotes the first check that has moved, though its word varies" with scenarios {
   tests = "$ build\n| took * ms\n| version 2\n| fetch\n| compile\n| link\n| ...\n"
   run = "$ build\n> fetch\n> compile\n> link\n> version 2\n"
-  with_listing(tests, "{run}> took 3 ms\n", "{run}> took 4 ms\n", () => {
+  with_two_runs(tests, "{run}> took 3 ms\n", "{run}> took 4 ms\n", () => {
     stdout = moved_report("build", "took * ms")
       + "0 updated, 0 already passing, 1 left alone (dry run: nothing was saved)\n"
     expect run_command("--dry-run a.t run1 run2") == CommandResult { exit_code: 1, stdout }
@@ -400,9 +414,9 @@ test "the report quotes the first check that has moved, though its word varies" 
 }
 
 test "a check that has moved within a listing isn't swapped for a sibling" with scenarios {
-  tests = listing_test(["PASS lex", "PASS eval", "PASS sort"])
-  run = listing_run(["PASS sort", "PASS lex", "PASS eval", "PASS db"])
-  with_listing(tests, run, run, () => {
+  tests = file_of("|", [("check", "...;PASS lex;PASS eval;PASS sort;...")])
+  run = file_of(">", [("check", "PASS sort;PASS lex;PASS eval;PASS db")])
+  with_two_runs(tests, run, run, () => {
     stdout = moved_report("check", "PASS sort") + "0 updated, 0 already passing, 1 left alone\n"
     expect run_command("a.t run1 run2") == CommandResult { exit_code: 1, stdout }
     expect read_file("a.t") == tests
@@ -419,7 +433,7 @@ test "a moved line may go if it's empty, some run lacks it, or another line matc
     + "$ once\n> fetch\n> link\n> retrying\n"
     + "$ twice\n> ok\n> fetch\n> link\n> x\n> ok\n"
     + "$ plain\n> fetch\n> link\n> ok\n"
-  with_listing(tests, run, run.replace("retrying", "x"), () => {
+  with_two_runs(tests, run, run.replace("retrying", "x"), () => {
     stdout = """
       --- a.t
       +++ a.t
@@ -475,7 +489,7 @@ test "any one of many runs can stop an update, and the report names it" with sce
   run_count = each(2, 3, 4, 9)
   odd_run = each(2..=run_count)
   (tests, suffix) = each(("t", ""), ("t/a.t", "/a.t.out"))
-  scenarios.run(main, autostart: false, files: [("t/a.t", count_test)], () => {
+  with_files([("t/a.t", count_test)], () => {
     var arguments = "{tests}"
     for run in 1..=run_count {
       write_file("r{run}/a.t.out", if run == odd_run { odd_count } else { usual_count })
@@ -494,7 +508,7 @@ const count_and_greet = count_test + "$ greet\n| hi\n"
 // Of three runs, only the second disagrees about `count`.
 fn with_three_runs(scene: fn()) {
   greeting = "$ greet\n> hello\n"
-  scenarios.run(main, autostart: false, files: [("a.t", count_and_greet)], () => {
+  with_files([("a.t", count_and_greet)], () => {
     for n, count in [usual_count, odd_count, usual_count] {
       write_file("run{n + 1}", count + greeting)
     }
@@ -557,28 +571,18 @@ fn add_comment(path: Str) -> Text {
   contents
 }
 
-// Each test is a command, its one expected line, and the line that each of two runs prints.
-fn with_lines(tests: [(Str, Str, Str, Str)], scene: fn()) {
-  with_listing(
-    tests.map(((command, expected, _, _)) => "$ {command}\n| {expected}\n").join(""),
-    tests.map(((command, _, first, _)) => "$ {command}\n> {first}\n").join(""),
-    tests.map(((command, _, _, second)) => "$ {command}\n> {second}\n").join(""),
-    scene,
-  )
-}
-
 test "a * matches part of a word" with scenarios {
   many = "a".repeat(200)
-  hard = "...\n| {"*a".repeat(29)}*b\n| ..."
+  hard = "...;{"*a".repeat(29)}*b;..."
   tests: List<(Str, Str, Str, Str)> = [
     ("start", "pid=* up in *ms", "pid=412 up in 3ms", "pid=9 up in 0.5ms"),
     ("save", "/tmp/*/out.txt", "/tmp/x7/out.txt", "/tmp/a/b/out.txt"),
     ("logs", "*.log [*:*]", "a.log.log [12:03]", "b.log [1:2:3]"),
     ("bold", `\**\*`, "*new*", "***"),
   ]
-  first = "{many}\n> {"a".repeat(61)}b"
-  second = "{many}\n> {many}b"
-  with_lines(tests + [("hard", hard[..], first[..], second[..])], () => {
+  first = "{many};{"a".repeat(61)}b"
+  second = "{many};{many}b"
+  with_tests(tests + [("hard", hard[..], first[..], second[..])], () => {
     expect run_command("a.t run1 run2")
       == CommandResult { stdout: "0 updated, 5 already passing, 0 left alone\n" }
   })
@@ -586,7 +590,7 @@ test "a * matches part of a word" with scenarios {
 
 test "** is an error" with scenarios {
   run = "$ start\n> pid=4\n> **done**\n"
-  with_listing("$ start\n| pid=*\n| **done**\n", run, run, () => {
+  with_two_runs("$ start\n| pid=*\n| **done**\n", run, run, () => {
     expect run_command("a.t run1") == CommandResult {
       exit_code: 2,
       stdout: "0 updated, 0 already passing, 0 left alone\n",
@@ -614,7 +618,7 @@ test "a word with an inner * is kept where it still matches" with scenarios {
     ("empty", "owner id=*", "owner id=", "owner id="),
     ("lone", "took * ms", "took 12ms", "took 13ms"),
   ]
-  with_lines(tests, () => {
+  with_tests(tests, () => {
     stdout = """
       --- a.t
       +++ a.t
@@ -651,35 +655,36 @@ test "a word with an inner * is kept where it still matches" with scenarios {
 }
 
 test "a line with an inner * is found in a listing, and isn't lost if it has moved" with scenarios {
-  build = "$ build\n> fetch\n> link\n"
-  with_listing(
-    listing_test(["test sort ok (*ms)"]) + "$ build\n| took *ms\n| fetch\n| link\n| ...\n",
-    listing_run(["test parse ok (3ms)", "test sort FAILED (7ms)", "test export ok (4ms)"])
-      + "{build}> took 3ms\n",
-    listing_run(["test export ok (5ms)", "test parse ok (2ms)", "test sort FAILED (9ms)"])
-      + "{build}> took 4ms\n",
-    () => {
-      stdout = """
-        --- a.t
-        +++ a.t
-        @@ -1,6 +1,6 @@
-         $ check
-         | ...
-        -| test sort ok (*ms)
-        +| test sort FAILED (*ms)
-         | ...
-         $ build
-         | took *ms
-        a.t:1: updated: $ check
-        a.t:5: left alone: $ build
-          this line has moved to where only ... would cover it, so edit it by hand
-          | took *ms
-        1 updated, 0 already passing, 1 left alone (dry run: nothing was saved)
+  tests: List<(Str, Str, Str, Str)> = [
+    (
+      "check",
+      "...;test sort ok (*ms);...",
+      "test parse ok (3ms);test sort FAILED (7ms);test export ok (4ms)",
+      "test export ok (5ms);test parse ok (2ms);test sort FAILED (9ms)",
+    ),
+    ("build", "took *ms;fetch;link;...", "fetch;link;took 3ms", "fetch;link;took 4ms"),
+  ]
+  with_tests(tests, () => {
+    stdout = """
+      --- a.t
+      +++ a.t
+      @@ -1,6 +1,6 @@
+       $ check
+       | ...
+      -| test sort ok (*ms)
+      +| test sort FAILED (*ms)
+       | ...
+       $ build
+       | took *ms
+      a.t:1: updated: $ check
+      a.t:5: left alone: $ build
+        this line has moved to where only ... would cover it, so edit it by hand
+        | took *ms
+      1 updated, 0 already passing, 1 left alone (dry run: nothing was saved)
 
-        """
-      expect run_command("--dry-run a.t run1 run2") == CommandResult { exit_code: 1, stdout }
-    },
-  )
+      """
+    expect run_command("--dry-run a.t run1 run2") == CommandResult { exit_code: 1, stdout }
+  })
 }
 
 test "an inner * finds its place in a word that has changed" with scenarios {
@@ -694,7 +699,7 @@ test "an inner * finds its place in a word that has changed" with scenarios {
     ("login", "id=* n=3", "session=17 n=3", "session=18 n=3"),
     ("find", "job 1:*:all", "job 1:17:*.c", "job 1:18:*.c"),
   ]
-  with_lines(tests, () => {
+  with_tests(tests, () => {
     report = """
       a.t:1: updated: $ get
       a.t:3: updated: $ save
@@ -736,7 +741,7 @@ test "runs that disagree within a word are reported, with the word that lost its
     ("count", "id=* n=3", "n=4", "n=5"),
     ("time", "pid=* took *ms", "pid=7 took 30us", "pid=8 took 76us"),
   ]
-  with_lines(tests, () => {
+  with_tests(tests, () => {
     before = read_file("a.t")
     stdout = """
       a.t:1: left alone: $ get
@@ -774,7 +779,7 @@ test "--only saves the changes that mention its text, and leaves the rest for la
     with scenarios {
   tests = "$ show\n| color: red\n| took * ms\n$ sum\n| total 3\n$ greet\n| hello\n"
   run = "$ show\n> colour: red\n> took 3 ms\n$ sum\n> total 4\n$ greet\n> hello\n"
-  with_listing(tests, run, run.replace("3 ms", "5 ms"), () => {
+  with_two_runs(tests, run, run.replace("3 ms", "5 ms"), () => {
     report =
       "a.t:1: updated: $ show\n{held_back(4, "sum")}1 updated, 1 already passing, 1 left alone\n"
     expect run_command("--only colour a.t run1 run2")
@@ -805,7 +810,7 @@ test "--only accepts a line that's replaced, added or removed" with scenarios {
     + "$ removed\n| warning: no cache\n| ok\n$ other\n| 0 errors\n"
   run = "$ old\n> note: pid=41 is slow\n$ added\n> ok\n> warning: low disk\n"
     + "$ removed\n> ok\n$ other\n> 1 error\n"
-  with_listing(tests, run, run.replace("41", "57"), () => {
+  with_two_runs(tests, run, run.replace("41", "57"), () => {
     stdout = """
       --- a.t
       +++ a.t
@@ -838,7 +843,7 @@ test "--only ignores commands, comments and kept lines, and case matters" with s
   tests = "$ cache stats\n| 1 hit\n$ b\n# the cache is cold\n| 2 hits\n"
     + "$ c\n| cache on\n| 3 hits\n$ d\n| Cache off\n"
   run = "$ cache stats\n> 5 hits\n$ b\n> 6 hits\n$ c\n> cache on\n> 7 hits\n$ d\n> Cache disabled\n"
-  with_listing(tests, run, run, () => {
+  with_two_runs(tests, run, run, () => {
     stdout = "{held_back(1, "cache stats")}{held_back(3, "b")}{held_back(6, "c")}"
       + "{held_back(9, "d")}0 updated, 0 already passing, 4 left alone (dry run: nothing was saved)\n"
     expect run_command("--dry-run --only cache a.t run1") == CommandResult { exit_code: 1, stdout }
@@ -852,7 +857,7 @@ test "--only takes several texts, and looks for them in lines as they're spelled
     ("fixed", "took 9 ms", "ran in 9 ms", "ran in 9 ms"),
     ("spelled", `\x41bort now`, "Stop now", "Stop now"),
   ]
-  with_lines(tests, () => {
+  with_tests(tests, () => {
     stdout = """
       --- a.t
       +++ a.t
@@ -893,7 +898,7 @@ test "--only works on a folder, and any other reason to leave a test alone comes
     ("r2/a.t.out", shown),
     ("r2/b.t.out", "$ pick\n> colour: green\n$ count\n> 2 errors\n"),
   ]
-  scenarios.run(main, autostart: false, files: files, () => {
+  with_files(files, () => {
     stdout = """
       t/a.t:1: updated: $ show
       t/b.t:1: left alone: $ pick
@@ -914,7 +919,7 @@ test "--only works on a folder, and any other reason to leave a test alone comes
 }
 
 test "an empty text for --only is an error, and nothing is saved" with scenarios {
-  with_listing("$ greet\n| hi\n", "$ greet\n> hello\n", "", () => {
+  with_two_runs("$ greet\n| hi\n", "$ greet\n> hello\n", "", () => {
     outcome = run_command("{each("--only ''", "--only=", "--only hi --only ''")} a.t run1")
     expect outcome.exit_code == 2 and outcome.stdout == ""
     expect outcome.stderr.contains("--only") and outcome.stderr.contains("can't be empty")
@@ -926,7 +931,7 @@ test "a test that also needs a change that --only doesn't accept is left alone w
     with scenarios {
   tests = "$ show\n| color: red\n| total 3\n"
   run = "$ show\n> colour: red\n> total 4\n"
-  with_listing(tests, run, run, () => {
+  with_two_runs(tests, run, run, () => {
     stdout = "{held_back(1, "show")}0 updated, 0 already passing, 1 left alone\n"
     expect run_command("--only colour a.t run1 run2") == CommandResult { exit_code: 1, stdout }
     expect read_file("a.t") == tests
@@ -937,7 +942,7 @@ test "a test that also needs a change that --only doesn't accept is left alone w
 }
 
 test "the text for --only may begin with a dash" with scenarios {
-  with_lines([("usage", "try --color", "try --colour", "try --colour")], () => {
+  with_tests([("usage", "try --color", "try --colour", "try --colour")], () => {
     expect run_command("--only --colour a.t run1 run2").exit_code == 0
     expect read_file("a.t") == "$ usage\n| try --colour\n"
   })
@@ -948,13 +953,13 @@ const show_and_sum_run = "$ show\n> colour: red\n$ sum\n> total 4\n$ greet\n> he
 
 test "two updates at once, each with its own --only, act as if one ran after the other"
     with scenarios {
-  with_listing(show_and_sum, show_and_sum_run, show_and_sum_run, () => {
+  with_two_runs(show_and_sum, show_and_sum_run, show_and_sum_run, () => {
     check_concurrent("--only colour a.t run1", "--only total a.t run2")
   })
 }
 
 test "if the file changes during an update, --only still holds" with scenarios {
-  with_listing(show_and_sum, show_and_sum_run, show_and_sum_run, () => {
+  with_two_runs(show_and_sum, show_and_sum_run, show_and_sum_run, () => {
     var operation = 0
     loop {
       operation += 1
@@ -973,17 +978,6 @@ test "if the file changes during an update, --only still holds" with scenarios {
 
     expect operation > operations_after_last_look
   })
-}
-
-// Each test is a command and its lines, which have semicolons between them.
-fn file_of(marker: Str, tests: [(Str, Str)]) -> Text {
-  var file = ""
-  for (command, lines) in tests {
-    file.add("$ {command}\n")
-    for line in lines.split(';') { file.add("{marker} {line}\n") }
-  }
-
-  file
 }
 
 fn disagreement(line: Int, command: Str, first: Str, other: Str) -> Text {
@@ -1007,7 +1001,7 @@ test "when two similar lines change places, the * stays with its own" with scena
   printed = "failed: 0;skipped: 2;passed: 12"
   first = counts_file(">", printed, printed)
   second = counts_file(">", printed, printed.replace("12", "13"))
-  with_listing(counts_file("|", counts, counts), first, second, () => {
+  with_two_runs(counts_file("|", counts, counts), first, second, () => {
     report = "a.t:1: updated: $ steady\na.t:5: updated: $ varying\na.t:9: updated: $ inner\n"
       + "3 updated, 0 already passing, 0 left alone"
     expect run_command("a.t run1 run2") == CommandResult { stdout: "{report}\n" }
@@ -1048,7 +1042,7 @@ test "a line that has moved leaves no * for a similar one that varies" with scen
     file_of(">", [("check", "failed: 1;skipped: 2;passed: 12"), ("time", "took 1 s;a;b;took 2 ms")])
   second =
     file_of(">", [("check", "failed: 2;skipped: 2;passed: 12"), ("time", "took 3 s;a;b;took 4 ms")])
-  with_listing(tests, first, second, () => {
+  with_two_runs(tests, first, second, () => {
     stdout = disagreement(1, "check", "failed: 1", "failed: 2")
       + disagreement(5, "time", "took 1 s", "took 3 s")
       + "0 updated, 0 already passing, 2 left alone\n"
@@ -1065,7 +1059,7 @@ test "for --only, a line that has moved doesn't vouch for a similar one in its o
     ("plain", "size test failed;a;b;colour test passed"),
     ("timed", "size test took 900 s;a;b;colour test took 3 ms"),
   ])
-  with_listing(tests, run, run, () => {
+  with_two_runs(tests, run, run, () => {
     stdout =
       "{held_back(1, "plain")}{held_back(5, "timed")}0 updated, 0 already passing, 2 left alone\n"
     expect run_command("--only colour a.t run1") == CommandResult { exit_code: 1, stdout }
@@ -1089,7 +1083,7 @@ test "output that varies in a failing line's place is never left to a gap" with 
     ("sum", "file a 1;file b 2;file sum 14;end"),
     ("build", "start;compiling c.c;compiling d.c;end"),
   ])
-  with_listing(tests, first, second, () => {
+  with_two_runs(tests, first, second, () => {
     stdout = disagreement(1, "check", "test a failed", "test b failed")
       + disagreement(5, "sum", "file sum 13", "file sum 14")
       + disagreement(9, "build", "compiling a.c", "compiling c.c")
@@ -1115,7 +1109,7 @@ test "a line beside a gap can still go, be reworded or move" with scenarios {
     ("reworded", "hdr;test c;done in 5 ms"),
     ("moved", "took 4 ms;hdr;list;test c;test d"),
   ])
-  with_listing(tests, first, second, () => {
+  with_two_runs(tests, first, second, () => {
     stdout = """
       --- a.t
       +++ a.t
@@ -1154,7 +1148,7 @@ test "a heading gives the command's line as saved, or as it is in a dry run" wit
     ("last", "z"),
   ])
   run = file_of(">", [("grow", "x;1;2;3"), ("flaky", "p"), ("shrink", "one"), ("last", "zz")])
-  with_listing(tests, run, run.replace("> p", "> q"), () => {
+  with_two_runs(tests, run, run.replace("> p", "> q"), () => {
     diff = """
       --- a.t
       +++ a.t
@@ -1227,7 +1221,7 @@ test "each heading names the line where its command is afterwards" (
     })
   }
 
-  with_listing(tests, first, second, () => {
+  with_two_runs(tests, first, second, () => {
     stdout = run_command("{if is_dry_run { "-n " } else { "" }}--only s a.t run1 run2").stdout
     expect expect_headings_to_be_found(stdout)
       == drawn.count(sized => sized.fate is not :steady or sized.expected + sized.printed > 0)
@@ -1238,7 +1232,7 @@ test "each heading names the line where its command is afterwards" (
 test "if the file changes during an update, the headings are for what was saved" with scenarios {
   tests = file_of("|", [("grow", "x"), ("last", "y")])
   run = file_of(">", [("grow", "x;1;2"), ("last", "z")])
-  with_listing(tests, run, run, () => {
+  with_two_runs(tests, run, run, () => {
     var operation = 0
     loop {
       operation += 1
@@ -1265,7 +1259,7 @@ test "if the file changes during an update, the headings are for what was saved"
 test "output that looks like a wildcard, or can't be seen, is escaped" with scenarios {
   tests = "# Shows a note.\n$ show\n| title\n# the body\n| 6 in dir\n\n# Counts.\n$ count\n"
   run = "$ show\n> title\n> 2*3 in C:\\dir\n> ...\n> \x1b[1mnaïve \n$ count\n> \n> 0\n"
-  with_listing(tests, run, run, () => {
+  with_two_runs(tests, run, run, () => {
     stdout = """
       --- a.t
       +++ a.t
@@ -1295,7 +1289,7 @@ test "each test gets its own outputs, even if its command is repeated" with scen
   others = "$ quiet\n| ...\n| ok\n$ crash\n| old\n"
   first = "$ next\n> 1\n$ flaky\n> ok\n$ next\n> 2\n$ quiet\n$ crash\n> new\n"
   second = "$ other\n> x\n$ next\n> 1\n$ next\n> 2\n$ flaky\n> ok\n> retrying\n$ quiet\n"
-  with_listing("$ next\n| 0\n$ flaky\n| ok\n$ next\n| 0\n{others}", first, second, () => {
+  with_two_runs("$ next\n| 0\n$ flaky\n| ok\n$ next\n| 0\n{others}", first, second, () => {
     stdout = """
       a.t:1: updated: $ next
       a.t:3: left alone: $ flaky
@@ -1329,7 +1323,7 @@ test "in a folder, only the files that are sound, recorded and not hidden change
     ("r1/sub/b.t.out", run),
     ("r1/.old/c.t.out", run),
   ]
-  scenarios.run(main, autostart: false, files: files, () => {
+  with_files(files, () => {
     stdout = """
       t/unrun.t: skipped, since no run recorded it
       t/a.t:1: updated: $ c
@@ -1347,7 +1341,7 @@ test "in a folder, only the files that are sound, recorded and not hidden change
 }
 
 test "a recording that's cut short within a line changes nothing" with scenarios {
-  with_listing("$ c\n| old\n", "$ c\n> new\n", "$ c\n> ne", () => {
+  with_two_runs("$ c\n| old\n", "$ c\n> new\n", "$ c\n> ne", () => {
     expect run_command("a.t run1 run2") == CommandResult {
       exit_code: 2,
       stdout: "0 updated, 0 already passing, 0 left alone\n",
@@ -1360,7 +1354,7 @@ test "a recording that's cut short within a line changes nothing" with scenarios
 
 test "a file keeps its CR LF endings, and its last line gains one" with scenarios {
   run = "$ greet\n> hello\n> took 3 ms\n> bye\n"
-  with_listing("# Greets.\r\n$ greet\r\n| hi\r\n| took * ms", run, run.replace("3", "4"), () => {
+  with_two_runs("# Greets.\r\n$ greet\r\n| hi\r\n| took * ms", run, run.replace("3", "4"), () => {
     expect run_command("a.t run1 run2") == CommandResult {
       stdout: "a.t:2: updated: $ greet\n1 updated, 0 already passing, 0 left alone\n",
     }
@@ -1376,7 +1370,7 @@ test "a * can go to the wrong word, and a recording that's cut between lines loo
     with scenarios {
   tests = "$ check\n| ...\n| took * ms\n$ log\n| * INFO ready\n$ cut\n| one\n| two\n"
   run = "$ check\n> test a\n> test a failed\n$ log\n> v2 2027-01-07 INFO ready\n$ cut\n> one\n"
-  with_listing(tests, run, run.replace("a failed", "b failed"), () => {
+  with_two_runs(tests, run, run.replace("a failed", "b failed"), () => {
     stdout = """
       --- a.t
       +++ a.t

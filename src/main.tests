@@ -42,6 +42,17 @@ fn file_of(marker: Str, tests: [(Str, Str)]) -> Text {
   file
 }
 
+// Returns the report on a test that two runs disagree about. Each is a name and the line it needs.
+fn disagreement(place: Str, command: Str, first: (Str, Str), other: (Str, Str)) -> Text {
+  """
+    {place}: left alone: $ {command}
+      the runs disagree outside the wildcards
+      {first.0} needs | {first.1}
+      {other.0} needs | {other.1}
+
+    """
+}
+
 fn with_greet(scene: fn()) {
   with_files([("a.t", greet), ("r1", first_run), ("r2", second_run)], scene)
 }
@@ -470,17 +481,6 @@ test "a moved line may go if it's empty, some run lacks it, or another line matc
   })
 }
 
-// Returns the report on a test of `count` that two runs disagree about.
-fn count_report(file: Str, first: Str, other: Str) -> Text {
-  """
-    {file}:1: left alone: $ count
-      the runs disagree outside the wildcards
-      {first} needs | 1 error
-      {other} needs | 2 errors
-
-    """
-}
-
 const count_test = "$ count\n| 0 errors\n"
 const usual_count = "$ count\n> 1 error\n"
 const odd_count = "$ count\n> 2 errors\n"
@@ -496,7 +496,8 @@ test "any one of many runs can stop an update, and the report names it" with sce
       arguments.add(" r{run}{suffix}")
     }
 
-    stdout = count_report("t/a.t", "r1/a.t.out", "r{odd_run}/a.t.out")
+    odd_name = "r{odd_run}/a.t.out"
+    stdout = disagreement("t/a.t:1", "count", ("r1/a.t.out", "1 error"), (odd_name, "2 errors"))
       + "0 updated, 0 already passing, 1 left alone\n"
     expect run_command(arguments) == CommandResult { exit_code: 1, stdout }
     expect read_file("t/a.t") == count_test
@@ -518,8 +519,9 @@ fn with_three_runs(scene: fn()) {
 }
 
 fn three_run_result() -> CommandResult {
-  rest = "a.t:3: updated: $ greet\n1 updated, 0 already passing, 1 left alone\n"
-  CommandResult { exit_code: 1, stdout: count_report("a.t", "run1", "run2") + rest }
+  stdout = disagreement("a.t:1", "count", ("run1", "1 error"), ("run2", "2 errors"))
+    + "a.t:3: updated: $ greet\n1 updated, 0 already passing, 1 left alone\n"
+  CommandResult { exit_code: 1, stdout }
 }
 
 test "the report names the run that disagrees, and the next test is updated" with scenarios {
@@ -533,42 +535,49 @@ test "the report names the run that disagrees, and the next test is updated" wit
 // the rename. As its docs say, another program's change in that instant is lost.
 const operations_after_last_look = 5
 
-// A comment is added before each of the update's file operations in turn.
+// An update during which someone edited a.t. `before` is what the file held just before that edit,
+// and `after` is what it held at the end.
+data Interrupted { before: Text, outcome: CommandResult, after: Text }
+
+// Runs an update once for each of its file operations, in order, and edits a.t just before that
+// one.
+fn edit_at_each_operation(arguments: Str, edited: concurrent fn(Str) -> Text) -> List<Interrupted> {
+  original = tests_now()
+  var updates = List<Interrupted>()
+  loop {
+    write_file("a.t", original)
+    (outcome, seen) = sim.pause_at_file_operation(
+      updates.size + 1,
+      1m,
+      () => run_command(arguments),
+      _ => {
+        contents = tests_now()
+        write_file("a.t", edited(contents))
+        contents
+      },
+    )
+    before = seen else return updates
+    updates.push(Interrupted { before, outcome, after: tests_now() })
+  }
+}
+
+fn tests_now() -> Text { read_file("a.t") else panic("the file is never missing") }
+
 test "if the file changes during an update, the change is kept and every run counts"
     with scenarios {
   with_three_runs(() => {
     updated = count_and_greet.replace("hi", "hello")
-    var operation = 0, rename = 0, lost_at = List<Int>()
-    loop {
-      operation += 1
-      write_file("a.t", count_and_greet)
-      (outcome, seen) = sim.pause_at_file_operation(
-        operation,
-        1m,
-        () => run_command("a.t run1 run2 run3"),
-        _ => add_comment("a.t"),
-      )
-      if seen is none { break }
-      if seen == count_and_greet { rename = operation }
-
-      expect outcome == three_run_result()
-      if read_file("a.t") == updated {
-        lost_at.push(operation)
-      } else {
-        expect read_file("a.t") == updated + "# new\n"
-      }
+    updates = edit_at_each_operation("a.t run1 run2 run3", tests => "{tests}# new\n")
+    rename = updates.find_last_where(each => each.before == count_and_greet)
+      else panic("the update begins with the old file")
+    expect rename >= operations_after_last_look
+    for at, interrupted in updates {
+      may_be_lost = rename - operations_after_last_look < at <= rename
+      expect interrupted.outcome == three_run_result()
+      expect interrupted.after == updated + "# new\n"
+        or (may_be_lost and interrupted.after == updated)
     }
-
-    expect rename > operations_after_last_look
-    expect lost_at.all(at => rename - operations_after_last_look < at <= rename)
   })
-}
-
-// Returns what the file held before.
-fn add_comment(path: Str) -> Text {
-  contents = read_file(path) else panic("the file is never missing")
-  write_file(path, contents + "# new\n")
-  contents
 }
 
 test "a * matches part of a word" with scenarios {
@@ -960,34 +969,13 @@ test "two updates at once, each with its own --only, act as if one ran after the
 
 test "if the file changes during an update, --only still holds" with scenarios {
   with_two_runs(show_and_sum, show_and_sum_run, show_and_sum_run, () => {
-    var operation = 0
-    loop {
-      operation += 1
-      write_file("a.t", show_and_sum)
-      (outcome, seen) = sim.pause_at_file_operation(
-        operation,
-        1m,
-        () => run_command("--only colour a.t run1 run2"),
-        _ => add_comment("a.t"),
-      )
-      if seen is none { break }
-
-      expect outcome.stdout.ends_with("1 updated, 0 already passing, 2 left alone\n")
-      expect read_file("a.t")?.trim_suffix("# new\n") == show_and_sum.replace("color", "colour")
+    updates = edit_at_each_operation("--only colour a.t run1 run2", tests => "{tests}# new\n")
+    expect updates.size > operations_after_last_look
+    for interrupted in updates {
+      expect interrupted.outcome.stdout.ends_with("1 updated, 0 already passing, 2 left alone\n")
+      expect interrupted.after.trim_suffix("# new\n") == show_and_sum.replace("color", "colour")
     }
-
-    expect operation > operations_after_last_look
   })
-}
-
-fn disagreement(line: Int, command: Str, first: Str, other: Str) -> Text {
-  """
-    a.t:{line}: left alone: $ {command}
-      the runs disagree outside the wildcards
-      run1 needs | {first}
-      run2 needs | {other}
-
-    """
 }
 
 fn counts_file(marker: Str, steady: Str, varying: Str) -> Text {
@@ -1043,8 +1031,8 @@ test "a line that has moved leaves no * for a similar one that varies" with scen
   second =
     file_of(">", [("check", "failed: 2;skipped: 2;passed: 12"), ("time", "took 3 s;a;b;took 4 ms")])
   with_two_runs(tests, first, second, () => {
-    stdout = disagreement(1, "check", "failed: 1", "failed: 2")
-      + disagreement(5, "time", "took 1 s", "took 3 s")
+    stdout = disagreement("a.t:1", "check", ("run1", "failed: 1"), ("run2", "failed: 2"))
+      + disagreement("a.t:5", "time", ("run1", "took 1 s"), ("run2", "took 3 s"))
       + "0 updated, 0 already passing, 2 left alone\n"
     expect run_command("a.t run1 run2") == CommandResult { exit_code: 1, stdout }
     expect read_file("a.t") == tests
@@ -1084,9 +1072,9 @@ test "output that varies in a failing line's place is never left to a gap" with 
     ("build", "start;compiling c.c;compiling d.c;end"),
   ])
   with_two_runs(tests, first, second, () => {
-    stdout = disagreement(1, "check", "test a failed", "test b failed")
-      + disagreement(5, "sum", "file sum 13", "file sum 14")
-      + disagreement(9, "build", "compiling a.c", "compiling c.c")
+    stdout = disagreement("a.t:1", "check", ("run1", "test a failed"), ("run2", "test b failed"))
+      + disagreement("a.t:5", "sum", ("run1", "file sum 13"), ("run2", "file sum 14"))
+      + disagreement("a.t:9", "build", ("run1", "compiling a.c"), ("run2", "compiling c.c"))
       + "0 updated, 0 already passing, 3 left alone\n"
     expect run_command("a.t run1 run2") == CommandResult { exit_code: 1, stdout }
     expect read_file("a.t") == tests
@@ -1172,24 +1160,22 @@ test "a heading gives the command's line as saved, or as it is in a dry run" wit
 
       """
     summary = "3 updated, 0 already passing, 1 left alone"
-    expect run_command("--dry-run a.t run1 run2") == CommandResult {
-      exit_code: 1,
-      stdout: "{diff}a.t:1: updated: $ grow\n{disagreement(3, "flaky", "p", "q")}"
-        + "a.t:5: updated: $ shrink\na.t:11: updated: $ last\n"
-        + "{summary} (dry run: nothing was saved)\n",
-    }
+    dry_report = "a.t:1: updated: $ grow\n"
+      + disagreement("a.t:3", "flaky", ("run1", "p"), ("run2", "q"))
+      + "a.t:5: updated: $ shrink\na.t:11: updated: $ last\n"
+      + "{summary} (dry run: nothing was saved)\n"
+    expect run_command("--dry-run a.t run1 run2")
+      == CommandResult { exit_code: 1, stdout: diff + dry_report }
 
-    expect run_command("a.t run1 run2") == CommandResult {
-      exit_code: 1,
-      stdout: "a.t:1: updated: $ grow\n{disagreement(6, "flaky", "p", "q")}"
-        + "a.t:8: updated: $ shrink\na.t:10: updated: $ last\n{summary}\n",
-    }
+    stdout = "a.t:1: updated: $ grow\n"
+      + disagreement("a.t:6", "flaky", ("run1", "p"), ("run2", "q"))
+      + "a.t:8: updated: $ shrink\na.t:10: updated: $ last\n{summary}\n"
+    expect run_command("a.t run1 run2") == CommandResult { exit_code: 1, stdout }
   })
 }
 
 // Returns how many headings there are.
-fn expect_headings_to_be_found(stdout: Str) -> Int {
-  contents = read_file("a.t") else panic("the file is never missing")
+fn expect_headings_to_be_found(stdout: Str, contents: Str) -> Int {
   headings = stdout.lines().filter(line => line.starts_with("a.t:"))
   for heading in headings {
     [_, number, _, command] = heading.split(':').list() else panic("a heading has four parts")
@@ -1223,36 +1209,22 @@ test "each heading names the line where its command is afterwards" (
 
   with_two_runs(tests, first, second, () => {
     stdout = run_command("{if is_dry_run { "-n " } else { "" }}--only s a.t run1 run2").stdout
-    expect expect_headings_to_be_found(stdout)
+    expect expect_headings_to_be_found(stdout, tests_now())
       == drawn.count(sized => sized.fate is not :steady or sized.expected + sized.printed > 0)
   })
 }
 
-// A comment is added at the top before each of the update's file operations in turn.
+// An edit that comes after the save isn't one that the headings could allow for.
 test "if the file changes during an update, the headings are for what was saved" with scenarios {
   tests = file_of("|", [("grow", "x"), ("last", "y")])
   run = file_of(">", [("grow", "x;1;2"), ("last", "z")])
   with_two_runs(tests, run, run, () => {
-    var operation = 0
-    loop {
-      operation += 1
-      write_file("a.t", tests)
-      (outcome, was_unsaved) = sim.pause_at_file_operation(
-        operation,
-        1m,
-        () => run_command("a.t run1 run2"),
-        _ => {
-          is_unsaved = read_file("a.t") == tests
-          if is_unsaved { write_file("a.t", "# new\n{tests}") }
-          is_unsaved
-        },
-      )
-      if was_unsaved != true { break }
-
-      expect expect_headings_to_be_found(outcome.stdout) == 2
+    updates = edit_at_each_operation("a.t run1 run2", contents => "# new\n{contents}")
+      .filter(interrupted => interrupted.before == tests)
+    expect updates.size > operations_after_last_look
+    for interrupted in updates {
+      expect expect_headings_to_be_found(interrupted.outcome.stdout, interrupted.after) == 2
     }
-
-    expect operation > operations_after_last_look
   })
 }
 

@@ -50,7 +50,7 @@ test "a printed star is escaped, even right beside a wildcard" {
   expect carried("1:*:all", "1:17:*.c") == `1:*:\*.c`
 }
 
-// The model of rule 3 is written from the ticket's words, and shares nothing with the code. It only
+// This is a model of README.md's rule 3 for an inner `*`, and shares nothing with the code. It only
 // knows the samples, in which a `*` is a wildcard, and a term is letters and digits.
 fn units_of(text: Str) -> List<Text> {
   var units = List<Text>(), was_term = false

@@ -130,7 +130,7 @@ test "a steady line can take a failing line's place, and leave a varying one to 
   expect after("...;OK", ["x;FAILED (1);{last}", "x;FAILED (2);{last}"]) == "...;{last}"
 }
 
-// And this one.
+// README.md gives this limit.
 test "beside a gap, a wildcard is carried to the output in its line's place" {
   expect after("...;took * ms", ["test a;test a failed", "test a;test b failed"])
     == "...;test * failed"
@@ -419,7 +419,7 @@ test "beside a gap, the output is written out as far as the line that an expecte
     == "tests;PASS export;..."
 }
 
-// So is this.
+// README.md gives this limit.
 test "a check can be swapped beside a match" {
   expect after("...;PASS sort;PASS merge;...", ["FAIL sort;PASS eval;PASS merge"])
     == "...;PASS eval;PASS merge;..."

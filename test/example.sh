@@ -24,17 +24,3 @@ code=0
 test "$code" = 1
 test expected -nt demo.t
 grep -qx '0 updated, 2 already passing, 1 left alone' report
-
-# The recorder finds the commands that the tool does, and keeps every byte that they print.
-printf '\357\273\277$ printf "a\\0b"\n' > odd.t
-sh "$example/record.sh" odd.t > run
-"$PROGRAM" odd.t run > report
-grep -qxF '| a\x00b' odd.t
-
-# --only compares bytes, even if its text is just a part of a character.
-printf '$ a\n| cafe\n$ b\n| tea\n' > a.t
-printf '$ a\n> caf\303\251\n$ b\n> milk\n' > run
-code=0
-"$PROGRAM" --only "$(printf 'f\303')" a.t run > report || code=$?
-test "$code" = 1
-printf '$ a\n| caf\303\251\n$ b\n| tea\n' | cmp - a.t

@@ -23,3 +23,9 @@ for byte in $(seq 0 9) $(seq 11 255); do
 done
 sh "$record" a.t > run
 "$PROGRAM" a.t run | grep -qx '0 updated, 1 already passing, 0 left alone'
+
+# The recorder finds the commands that the tool does, and keeps every byte that they print.
+printf '\357\273\277$ printf "a\\0b"\n' > odd.t
+sh "$record" odd.t > run
+"$PROGRAM" odd.t run > report
+grep -qxF '| a\x00b' odd.t

@@ -5,18 +5,12 @@ import ./terms
 
 pub fn has_inner_star(word: [Piece]) -> Bool { word.size > 1 and word.has(:star) }
 
-// Returns a text that the word matches, and that another only matches if it matches all that this
-// one does. A star becomes a line feed, which no printed line has.
-pub fn stand_in(word: [Piece]) -> List<u8> {
-  word.map(piece => if piece is :byte(byte) { byte } else { u8('\n') })
-}
-
 // Rule 1. Maps each printed word to the old word that's kept for it, wherever that stood.
 pub fn kept_words(old_words: [[Piece]], printed: [[u8]]) -> Map<Size, Size> {
   var kept = Map<Size, Size>()
   if not old_words.any(word => has_inner_star(word)) { return kept }
 
-  own = old_words.map(word => stand_in(word))
+  own = old_words.map(word => pattern.stand_in(word))
   for i, word in old_words {
     if not has_inner_star(word) { continue }
     j = only_match(word, printed) else continue

@@ -11,7 +11,6 @@
 // - `changes.removed_and_added`: which lines does the finished update take out of one place and
 //   write in another, for whatever reason? This is only for --only.
 import ./expectation { Expected }
-import ./inner
 import ./likeness
 import ./lookup
 import ./pairing { Pairing }
@@ -103,5 +102,5 @@ fn absorbed_lines(
 
 // Whether a line matches all that the other does, and isn't the same.
 fn is_broader(line: Expected, other: Expected) -> Bool {
-  line != other and line.matches_line(inner.stand_in(other.pieces()))
+  line != other and line.matches_line(pattern.stand_in(other.pieces()))
 }

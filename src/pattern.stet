@@ -306,6 +306,13 @@ pub fn exactly(line: [u8]) -> Pattern {
   pieces
 }
 
+// Returns a text that stands for all that the pattern matches, whether that's a word or a line.
+// Another pattern only matches it if it matches all that this one does. A star becomes a line feed,
+// which no printed line has.
+pub fn stand_in(pattern: [Piece]) -> List<u8> {
+  pattern.map(piece => if piece is :byte(byte) { byte } else { u8('\n') })
+}
+
 pub proof fn exactly_matches_one_line(line: [u8], other: [u8]) {
   claim matches(exactly(line), other) == (other == line)
 }

@@ -51,9 +51,9 @@ pub fn reword(failing: [Piece], line: [u8], counterparts: [[u8]], gone: [[Piece]
 
   if not failing.has(:star) { return Reworded { pieces: pattern.exactly(line) } }
 
-  old_words = old_words_of(failing)
+  old_words = split_pattern(failing)
   sources =
-    find_sources(old_words, words_of(line), counterparts, gone, likeness.is_alike(failing, line))
+    find_sources(old_words, split_line(line), counterparts, gone, likeness.is_alike(failing, line))
   pieces = with_wildcards(line, old_words, sources, failing)
   Reworded { lost_star_in: first_to_lose_star(old_words, sources, pieces), pieces }
 }
@@ -62,7 +62,7 @@ fn first_to_lose_star(old_words: [[Piece]], sources: [Size?], pieces: [Piece]) -
   if not old_words.any(word => inner.has_inner_star(word)) { return none }
 
   var stars_left = List.filled(old_words.size, 0)
-  for j, word in old_words_of(pieces) {
+  for j, word in split_pattern(pieces) {
     if sources[j] is some(i) { stars_left[i] = star_count(word) }
   }
 
@@ -133,8 +133,8 @@ fn find_sources(
 ) -> List<Size?> {
   // A word that's kept counts as a fixed word, which every run prints as its stand-in.
   kept = inner.kept_words(written, printed)
-  stand_ins = Map.of_pairs(kept.map((j, i) => (j, inner.stand_in(written[i]))))
-  others = counterparts.map(other => words_of(other))
+  stand_ins = Map.of_pairs(kept.map((j, i) => (j, pattern.stand_in(written[i]))))
+  others = counterparts.map(other => split_line(other))
   var words = List<Word>()
   for j, text in printed {
     words.push(Word {
@@ -147,7 +147,7 @@ fn find_sources(
 
   fixed = Set.of(stand_ins.values())
   old_words = as_whole_words(written, fixed)
-  gone_words = gone.map(pieces => as_whole_words(old_words_of(pieces), fixed))
+  gone_words = gone.map(pieces => as_whole_words(split_pattern(pieces), fixed))
   pairs = pair_words(old_words, words)
   rivals = rival_kinds(old_words, gone_words, words)
   is_wild = place_wildcards(old_words, words, pairs, rivals, is_alike)
@@ -192,7 +192,7 @@ fn is_beside_old_neighbor(old_words: [[Piece]], i: Size, words: [Word], j: Size)
 // A word with an inner star is placed as a lone star would be, unless it counts as fixed.
 fn as_whole_words(written: [[Piece]], fixed: Set<List<u8>>) -> List<[Piece]> {
   written.map(word => {
-    if inner.has_inner_star(word) and not fixed.has(inner.stand_in(word)) {
+    if inner.has_inner_star(word) and not fixed.has(pattern.stand_in(word)) {
       lone_star
     } else {
       word
@@ -227,11 +227,11 @@ fn sources_of(
   sources
 }
 
-fn words_of(line: [u8]) -> List<[u8]> {
+fn split_line(line: [u8]) -> List<[u8]> {
   line.split_where(byte => pattern.is_blank(byte)).filter(word => not word.is_empty())
 }
 
-fn old_words_of(pieces: [Piece]) -> List<[Piece]> {
+fn split_pattern(pieces: [Piece]) -> List<[Piece]> {
   claim every word in result { pattern.keeps_sides(word, pieces) }
 
   pieces.split_where(piece => piece.is_blank()).filter(word => not word.is_empty())
@@ -303,7 +303,7 @@ fn place_wildcards(
 }
 
 fn fixed_words(old_words: [[Piece]]) -> List<List<u8>> {
-  old_words.filter(word => not is_wildcard(word)).map(word => bare(inner.stand_in(word)))
+  old_words.filter(word => not is_wildcard(word)).map(word => bare(pattern.stand_in(word)))
 }
 
 fn steady_words(words: [Word]) -> List<List<u8>> {
@@ -320,7 +320,7 @@ fn exchanged_words(old_words: [[Piece]], words: [Word], pairs: [(Size, Size)]) -
   gained = Set.of(without(steady_words(words), fixed_words(old_words)))
   pairs.filter_map(((i, j)) => {
     if is_wildcard(old_words[i]) or words[j].varies { return none }
-    before = bare(inner.stand_in(old_words[i]))
+    before = bare(pattern.stand_in(old_words[i]))
     after = bare(words[j].text)
     if gained.has(after) and kind_of(after) == kind_of(before) { before } else { none }
   })
@@ -359,7 +359,7 @@ fn shared_count(old_words: [[Piece]], words: [Word]) -> Int {
 }
 
 fn pair_words(old_words: [[Piece]], words: [Word]) -> List<(Size, Size)> {
-  was_value = old_words.map(word => kind_of(inner.stand_in(word)) == :value)
+  was_value = old_words.map(word => kind_of(pattern.stand_in(word)) == :value)
   steps = if old_words.size * (words.size - old_words.size).abs() <= max_cells_for_full_search {
     align.align(List.filled(old_words.size, false), words.size, (i, j) => {
       pair_score(old_words[i], was_value[i], words[j])
@@ -385,7 +385,7 @@ fn pair_score(old_word: [Piece], was_value: Bool, word: Word) -> Int {
 
 // Returns the words that an ordinary diff finds unchanged.
 fn same_words(old_words: [[Piece]], words: [Word]) -> List<(Size, Size)> {
-  diff.items(old_words.map(word => inner.stand_in(word)), words.map(word => copy word.text))
+  diff.items(old_words.map(word => pattern.stand_in(word)), words.map(word => copy word.text))
     .filter_map(change => if change is :same(i, j) { (i, j) } else { none })
 }
 

@@ -36,8 +36,7 @@ pub const operations_after_last_look = 5
 // and `after` is what it held at the end.
 pub data Interrupted { before: Text, outcome: CommandResult, after: Text }
 
-// Runs an update once for each of its file operations, in order, and edits a.t just before that
-// one.
+// Runs an update once for each of its file operations in turn, and edits a.t just before that one.
 pub fn edit_at_each_operation(
   arguments: Str,
   edited: concurrent fn(Str) -> Text,

@@ -6,12 +6,12 @@ import ./terms
 pub fn has_inner_star(word: [Piece]) -> Bool { word.size > 1 and word.has(:star) }
 
 // Rule 1. Maps each printed word to the old word that's kept for it, wherever that stood.
-pub fn kept_words(old_words: [[Piece]], printed: [[u8]]) -> Map<Size, Size> {
+pub fn kept_words(written: [[Piece]], printed: [[u8]]) -> Map<Size, Size> {
   var kept = Map<Size, Size>()
-  if not old_words.any(word => has_inner_star(word)) { return kept }
+  if not written.any(word => has_inner_star(word)) { return kept }
 
-  own = old_words.map(word => pattern.stand_in(word))
-  for i, word in old_words {
+  own = written.map(word => pattern.stand_in(word))
+  for i, word in written {
     if not has_inner_star(word) { continue }
     j = only_match(word, printed) else continue
 

@@ -1,0 +1,310 @@
+// Guesses which word of a reworded line gets each wildcard of the line that it replaces.
+import diff
+import ./align
+import ./inner
+import ./pattern { Piece }
+import ./terms
+
+// What draws a wildcard to one word and not another. Both are less than an insertion costs, so a
+// wildcard isn't pulled out of a run of words that line up one for one.
+const varying_bonus = 6
+const value_bonus = 3
+
+// A full search takes a cell for each old word, times how many more or fewer were printed.
+const max_cells_for_full_search = 20_000_000
+
+const punctuation = ascii_set(`.,:;!?()[]"'`)
+
+const lone_star: [Piece] = [:star]
+
+// `in_runs` is what the runs have in its place. `kept_from` is the old word with an inner star
+// that's kept for it, if there is one.
+data Word { text: [u8], varies: Bool, in_runs: List<[u8]>, kept_from: Size? }
+
+// Values, which are numbers and paths, are what wildcards usually stand for.
+type Kind = value | plain
+
+fn kind_of(text: [u8]) -> Kind {
+  if text.any(byte => byte.is_digit() or byte == '/') { :value } else { :plain }
+}
+
+fn kinds_of(texts: [List<u8>]) -> Set<Kind> { Set.of(texts.map(text => kind_of(text))) }
+
+fn Word.looks_like_value(self) -> Bool { kind_of(@text) == :value }
+
+// Whether the word could be a fixed word of one of these kinds, which has begun to vary.
+fn Word.may_replace(self, fixed: Set<Kind>) -> Bool {
+  @varies and @in_runs.any(text => fixed.has(kind_of(text)))
+}
+
+// For each printed word, returns the old word whose wildcards go to it.
+pub fn find(
+  written: [[Piece]],
+  line: [u8],
+  counterparts: [[u8]],
+  gone: [List<[Piece]>],
+  is_alike: Bool,
+) -> List<Size?> {
+  printed = split_line(line)
+
+  // A word that's kept counts as a fixed word, which every run prints as its stand-in.
+  kept = inner.kept_words(written, printed)
+  stand_ins = Map.of_pairs(kept.map((j, i) => (j, pattern.stand_in(written[i]))))
+  others = counterparts.map(other => split_line(other))
+  var words = List<Word>()
+  for j, text in printed {
+    words.push(Word {
+      text: if stand_ins.get(j) is some(stand_in) { stand_in } else { text },
+      varies: not kept.has(j) and others.any(other => other.get(j) != text),
+      in_runs: others.filter_map(other => other.get(j)),
+      kept_from: kept.get(j),
+    })
+  }
+
+  fixed = Set.of(stand_ins.values())
+  old_words = as_whole_words(written, fixed)
+  gone_words = gone.map(each => as_whole_words(each, fixed))
+  pairs = pair_words(old_words, words)
+  rivals = rival_kinds(old_words, gone_words, words)
+  is_wild = place_wildcards(old_words, words, pairs, rivals, is_alike)
+  var sources = sources_of(old_words, words, pairs, is_wild)
+  reclaim_words(edit sources, written, old_words, words)
+  sources
+}
+
+// The rules for lone stars can't tell one from another. So a word that would quietly lose all its
+// inner stars takes a varying word with one of its terms from a wildcard that has nothing to show
+// for it. Otherwise that wildcard would hide text that was checked, and has begun to vary.
+fn reclaim_words(edit sources: [Size?], written: [[Piece]], old_words: [[Piece]], words: [Word]) {
+  for i, word in written {
+    if not inner.has_inner_star(word) { continue }
+    own = sources.find(i)
+    if own is some(j) and (words[j].varies or inner.carry(word, words[j].text).has(:star)) {
+      continue
+    }
+
+    for j, printed in words {
+      holder = sources[j] else continue
+      if printed.varies
+          and terms.shares_term(word, printed.text)
+          and not terms.shares_term(written[holder], printed.text)
+          and not is_beside_old_neighbor(old_words, holder, words, j) {
+        if own is some(left) { sources[left] = none }
+        sources[j] = i
+        break
+      }
+    }
+  }
+}
+
+fn is_beside_old_neighbor(old_words: [[Piece]], i: Size, words: [Word], j: Size) -> Bool {
+  [-1, 1].any(step => {
+    old_words.get(i + step) is some(old_word)
+      and words.get(j + step) is some(word)
+      and is_kept(old_word, word)
+  })
+}
+
+// A word with an inner star is placed as a lone star would be, unless it counts as fixed.
+fn as_whole_words(written: [[Piece]], fixed: Set<List<u8>>) -> List<[Piece]> {
+  written.map(word => {
+    if inner.has_inner_star(word) and not fixed.has(pattern.stand_in(word)) {
+      lone_star
+    } else {
+      word
+    }
+  })
+}
+
+// A wild word has the wildcard that it's paired with. The rest take the spare ones, in order.
+fn sources_of(
+  old_words: [[Piece]],
+  words: [Word],
+  pairs: [(Size, Size)],
+  is_wild: [Bool],
+) -> List<Size?> {
+  var sources = words.map(word => word.kept_from)
+  var is_spare = old_words.map(word => is_wildcard(word))
+  for (i, j) in pairs {
+    if is_wild[j] and is_spare[i] {
+      sources[j] = i
+      is_spare[i] = false
+    }
+  }
+
+  var next = 0
+  for j, wild in is_wild {
+    if not wild or sources[j] is not none { continue }
+    while not is_spare[next] { next += 1 }
+    sources[j] = next
+    is_spare[next] = false
+  }
+
+  sources
+}
+
+fn split_line(line: [u8]) -> List<[u8]> {
+  line.split_where(byte => pattern.is_blank(byte)).filter(word => not word.is_empty())
+}
+
+fn is_wildcard(word: [Piece]) -> Bool { word is [:star] }
+
+// A word is still the same word with another case, or other punctuation around it.
+fn bare(text: [u8]) -> List<u8> { text.trim_chars(punctuation).lower_ascii() }
+
+fn is_kept(old_word: [Piece], word: Word) -> Bool {
+  not is_wildcard(old_word) and not word.varies and pattern.matches(old_word, word.text)
+}
+
+// Returns whether each word is to be a wildcard. One in the wrong place would loosen the test, so
+// a word only gets one if its surroundings show that it's the old one's value, or if it varies and
+// can't be a fixed word that has begun to, such as a count of failures.
+fn place_wildcards(
+  old_words: [[Piece]],
+  words: [Word],
+  pairs: [(Size, Size)],
+  rivals: Set<Kind>,
+  is_alike: Bool,
+) -> List<Bool> {
+  kept = Set.of(pairs.filter(((i, j)) => is_kept(old_words[i], words[j])))
+  is_related = is_alike or not kept.is_empty()
+
+  lost = lost_words(old_words, words)
+  lost_texts = Set.of(lost)
+  unreplaced = without(lost, exchanged_words(old_words, words, pairs))
+  unreplaced_kinds = kinds_of(unreplaced).union(rivals)
+
+  var is_wild = List.filled(words.size, false), doubtful = List<Size>()
+  for (i, j) in pairs.filter(((i, _)) => is_wildcard(old_words[i])) {
+    word = words[j]
+    if word.kept_from is not none { continue }
+
+    has_old_neighbor = (i > 0 and j > 0 and kept.has((i - 1, j - 1))) or kept.has((i + 1, j + 1))
+    is_wild[j] = if not word.varies {
+      has_old_neighbor or (is_related and word.looks_like_value())
+    } else if word.in_runs.any(text => lost_texts.has(bare(text))) {
+      has_old_neighbor and word.looks_like_value()
+    } else {
+      has_old_neighbor or not word.may_replace(unreplaced_kinds)
+    }
+
+    if not is_wild[j] and not word.may_replace(rivals) { doubtful.push(j) }
+  }
+
+  // If the words were reordered, a wildcard that lost its place follows the word that varies. Then
+  // positions say nothing about which fixed words were exchanged.
+  var spare = old_words.count(word => is_wildcard(word)) - is_wild.count(wild => wild)
+  if is_reworded(old_words, words) {
+    lost_kinds = kinds_of(lost).union(rivals)
+    for j, word in words {
+      if spare > 0 and word.varies and not word.may_replace(lost_kinds) and not is_wild[j] {
+        is_wild[j] = true
+        spare -= 1
+      }
+    }
+  }
+
+  // If words were only exchanged for others, a wildcard stays where it was.
+  if is_related and pairs.size == words.size and pairs.size == old_words.size {
+    for j in doubtful.first_items(spare) { is_wild[j] = true }
+  }
+
+  is_wild
+}
+
+fn fixed_words(old_words: [[Piece]]) -> List<List<u8>> {
+  old_words.filter(word => not is_wildcard(word)).map(word => bare(pattern.stand_in(word)))
+}
+
+fn steady_words(words: [Word]) -> List<List<u8>> {
+  words.filter(word => not word.varies).map(word => bare(word.text))
+}
+
+// Returns the fixed words that the runs don't all print any more.
+fn lost_words(old_words: [[Piece]], words: [Word]) -> List<List<u8>> {
+  without(fixed_words(old_words), steady_words(words))
+}
+
+// Returns the fixed words in whose place all the runs print a new word of the same kind.
+fn exchanged_words(old_words: [[Piece]], words: [Word], pairs: [(Size, Size)]) -> List<List<u8>> {
+  gained = Set.of(without(steady_words(words), fixed_words(old_words)))
+  pairs.filter_map(((i, j)) => {
+    if is_wildcard(old_words[i]) or words[j].varies { return none }
+    before = bare(pattern.stand_in(old_words[i]))
+    after = bare(words[j].text)
+    if gained.has(after) and kind_of(after) == kind_of(before) { before } else { none }
+  })
+}
+
+// Each of `others` takes away just one word, so a line can lose one of its two zeros.
+fn without(texts: [List<u8>], others: [List<u8>]) -> List<List<u8>> {
+  var counts = Map<List<u8>, Int>()
+  for text in others { counts.increment(text) }
+
+  var left = List<List<u8>>()
+  for text in texts {
+    edit count = counts.get_or_insert(text, 0)
+    if count > 0 { count -= 1 } else { left.push(text) }
+  }
+
+  left
+}
+
+// The printed line may as well replace a line that has gone, if it has as many of that one's fixed
+// words. Returns the kinds of the words that such lines have lost.
+fn rival_kinds(old_words: [[Piece]], gone: [List<[Piece]>], words: [Word]) -> Set<Kind> {
+  if gone.is_empty() { return Set() }
+
+  shared = shared_count(old_words, words)
+  var kinds = Set<Kind>()
+  for rival in gone {
+    if shared_count(rival, words) >= shared { kinds.add_all(kinds_of(lost_words(rival, words))) }
+  }
+
+  kinds
+}
+
+fn shared_count(old_words: [[Piece]], words: [Word]) -> Int {
+  fixed_words(old_words).size - lost_words(old_words, words).size
+}
+
+fn pair_words(old_words: [[Piece]], words: [Word]) -> List<(Size, Size)> {
+  was_value = old_words.map(word => kind_of(pattern.stand_in(word)) == :value)
+  steps = if old_words.size * (words.size - old_words.size).abs() <= max_cells_for_full_search {
+    align.align(List.filled(old_words.size, false), words.size, (i, j) => {
+      pair_score(old_words[i], was_value[i], words[j])
+    })
+  } else {
+    align.align_near(same_words(old_words, words), old_words.size, words.size, (i, j) => {
+      pair_score(old_words[i], was_value[i], words[j])
+    })
+  }
+
+  steps.filter_map(step => if step is :pair(i, j) { (i, j) } else { none })
+}
+
+fn pair_score(old_word: [Piece], was_value: Bool, word: Word) -> Int {
+  if is_kept(old_word, word) { return align.unchanged }
+
+  // A fixed value goes with its new value, and not with some other word.
+  if was_value and not word.varies and word.looks_like_value() { return 2 }
+  if not is_wildcard(old_word) { return 1 }
+
+  1 + (if word.varies { varying_bonus } else if word.looks_like_value() { value_bonus } else { 0 })
+}
+
+// Returns the words that an ordinary diff finds unchanged.
+fn same_words(old_words: [[Piece]], words: [Word]) -> List<(Size, Size)> {
+  diff.items(old_words.map(word => pattern.stand_in(word)), words.map(word => copy word.text))
+    .filter_map(change => if change is :same(i, j) { (i, j) } else { none })
+}
+
+// False if the line only fails because one of its fixed words has begun to vary.
+fn is_reworded(old_words: [[Piece]], words: [Word]) -> Bool {
+  if old_words.size != words.size { return true }
+  for at, word in words {
+    if not word.varies and not pattern.matches(old_words[at], word.text) { return true }
+  }
+
+  false
+}

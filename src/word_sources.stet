@@ -15,10 +15,25 @@ const max_cells_for_full_search = 20_000_000
 
 const punctuation = ascii_set(`.,:;!?()[]"'`)
 
-const lone_star: [Piece] = [:star]
+// A word of an expected line. A wildcard is a lone star, or a word with an inner star that isn't
+// kept, and so is placed as a lone one would be. Any other word is fixed.
+data OldWord { written: [Piece], is_wildcard: Bool }
 
-// `in_runs` is what the runs have in its place. `kept_from` is the old word with an inner star
-// that's kept for it, if there is one.
+// `kept` has the stand-ins of the words with an inner star that are kept.
+fn old_words_of(written: [[Piece]], kept: Set<List<u8>>) -> List<OldWord> {
+  written.map(word => OldWord {
+    written: word,
+    is_wildcard: word is [:star]
+      or (inner.has_inner_star(word) and not kept.has(pattern.stand_in(word))),
+  })
+}
+
+fn OldWord.stand_in(self) -> List<u8> {
+  if @is_wildcard { pattern.stand_in([:star]) } else { pattern.stand_in(@written) }
+}
+
+// A word of the printed line. `in_runs` is what the runs have in its place. `kept_from` is the old
+// word with an inner star that's kept for it, if there is one.
 data Word { text: [u8], varies: Bool, in_runs: List<[u8]>, kept_from: Size? }
 
 // Values, which are numbers and paths, are what wildcards usually stand for.
@@ -62,21 +77,22 @@ pub fn find(
   }
 
   fixed = Set.of(stand_ins.values())
-  old_words = as_whole_words(written, fixed)
-  gone_words = gone.map(each => as_whole_words(each, fixed))
+  old_words = old_words_of(written, fixed)
+  gone_words = gone.map(each => old_words_of(each, fixed))
   pairs = pair_words(old_words, words)
   rivals = rival_kinds(old_words, gone_words, words)
   is_wild = place_wildcards(old_words, words, pairs, rivals, is_alike)
   var sources = sources_of(old_words, words, pairs, is_wild)
-  reclaim_words(edit sources, written, old_words, words)
+  reclaim_words(edit sources, old_words, words)
   sources
 }
 
 // The rules for lone stars can't tell one from another. So a word that would quietly lose all its
 // inner stars takes a varying word with one of its terms from a wildcard that has nothing to show
 // for it. Otherwise that wildcard would hide text that was checked, and has begun to vary.
-fn reclaim_words(edit sources: [Size?], written: [[Piece]], old_words: [[Piece]], words: [Word]) {
-  for i, word in written {
+fn reclaim_words(edit sources: [Size?], old_words: [OldWord], words: [Word]) {
+  for i, old_word in old_words {
+    word = old_word.written
     if not inner.has_inner_star(word) { continue }
     own = sources.find(i)
     if own is some(j) and (words[j].varies or inner.carry(word, words[j].text).has(:star)) {
@@ -87,7 +103,7 @@ fn reclaim_words(edit sources: [Size?], written: [[Piece]], old_words: [[Piece]]
       holder = sources[j] else continue
       if printed.varies
           and terms.shares_term(word, printed.text)
-          and not terms.shares_term(written[holder], printed.text)
+          and not terms.shares_term(old_words[holder].written, printed.text)
           and not is_beside_old_neighbor(old_words, holder, words, j) {
         if own is some(left) { sources[left] = none }
         sources[j] = i
@@ -97,7 +113,7 @@ fn reclaim_words(edit sources: [Size?], written: [[Piece]], old_words: [[Piece]]
   }
 }
 
-fn is_beside_old_neighbor(old_words: [[Piece]], i: Size, words: [Word], j: Size) -> Bool {
+fn is_beside_old_neighbor(old_words: [OldWord], i: Size, words: [Word], j: Size) -> Bool {
   [-1, 1].any(step => {
     old_words.get(i + step) is some(old_word)
       and words.get(j + step) is some(word)
@@ -105,26 +121,15 @@ fn is_beside_old_neighbor(old_words: [[Piece]], i: Size, words: [Word], j: Size)
   })
 }
 
-// A word with an inner star is placed as a lone star would be, unless it counts as fixed.
-fn as_whole_words(written: [[Piece]], fixed: Set<List<u8>>) -> List<[Piece]> {
-  written.map(word => {
-    if inner.has_inner_star(word) and not fixed.has(pattern.stand_in(word)) {
-      lone_star
-    } else {
-      word
-    }
-  })
-}
-
 // A wild word has the wildcard that it's paired with. The rest take the spare ones, in order.
 fn sources_of(
-  old_words: [[Piece]],
+  old_words: [OldWord],
   words: [Word],
   pairs: [(Size, Size)],
   is_wild: [Bool],
 ) -> List<Size?> {
   var sources = words.map(word => word.kept_from)
-  var is_spare = old_words.map(word => is_wildcard(word))
+  var is_spare = old_words.map(word => word.is_wildcard)
   for (i, j) in pairs {
     if is_wild[j] and is_spare[i] {
       sources[j] = i
@@ -147,20 +152,18 @@ fn split_line(line: [u8]) -> List<[u8]> {
   line.split_where(byte => pattern.is_blank(byte)).filter(word => not word.is_empty())
 }
 
-fn is_wildcard(word: [Piece]) -> Bool { word is [:star] }
-
 // A word is still the same word with another case, or other punctuation around it.
 fn bare(text: [u8]) -> List<u8> { text.trim_chars(punctuation).lower_ascii() }
 
-fn is_kept(old_word: [Piece], word: Word) -> Bool {
-  not is_wildcard(old_word) and not word.varies and pattern.matches(old_word, word.text)
+fn is_kept(old_word: OldWord, word: Word) -> Bool {
+  not old_word.is_wildcard and not word.varies and pattern.matches(old_word.written, word.text)
 }
 
 // Returns whether each word is to be a wildcard. One in the wrong place would loosen the test, so
 // a word only gets one if its surroundings show that it's the old one's value, or if it varies and
 // can't be a fixed word that has begun to, such as a count of failures.
 fn place_wildcards(
-  old_words: [[Piece]],
+  old_words: [OldWord],
   words: [Word],
   pairs: [(Size, Size)],
   rivals: Set<Kind>,
@@ -175,7 +178,7 @@ fn place_wildcards(
   unreplaced_kinds = kinds_of(unreplaced).union(rivals)
 
   var is_wild = List.filled(words.size, false), doubtful = List<Size>()
-  for (i, j) in pairs.filter(((i, _)) => is_wildcard(old_words[i])) {
+  for (i, j) in pairs.filter(((i, _)) => old_words[i].is_wildcard) {
     word = words[j]
     if word.kept_from is not none { continue }
 
@@ -193,7 +196,7 @@ fn place_wildcards(
 
   // If the words were reordered, a wildcard that lost its place follows the word that varies. Then
   // positions say nothing about which fixed words were exchanged.
-  var spare = old_words.count(word => is_wildcard(word)) - is_wild.count(wild => wild)
+  var spare = old_words.count(word => word.is_wildcard) - is_wild.count(wild => wild)
   if is_reworded(old_words, words) {
     lost_kinds = kinds_of(lost).union(rivals)
     for j, word in words {
@@ -212,8 +215,8 @@ fn place_wildcards(
   is_wild
 }
 
-fn fixed_words(old_words: [[Piece]]) -> List<List<u8>> {
-  old_words.filter(word => not is_wildcard(word)).map(word => bare(pattern.stand_in(word)))
+fn fixed_words(old_words: [OldWord]) -> List<List<u8>> {
+  old_words.filter(word => not word.is_wildcard).map(word => bare(word.stand_in()))
 }
 
 fn steady_words(words: [Word]) -> List<List<u8>> {
@@ -221,16 +224,16 @@ fn steady_words(words: [Word]) -> List<List<u8>> {
 }
 
 // Returns the fixed words that the runs don't all print any more.
-fn lost_words(old_words: [[Piece]], words: [Word]) -> List<List<u8>> {
+fn lost_words(old_words: [OldWord], words: [Word]) -> List<List<u8>> {
   without(fixed_words(old_words), steady_words(words))
 }
 
 // Returns the fixed words in whose place all the runs print a new word of the same kind.
-fn exchanged_words(old_words: [[Piece]], words: [Word], pairs: [(Size, Size)]) -> List<List<u8>> {
+fn exchanged_words(old_words: [OldWord], words: [Word], pairs: [(Size, Size)]) -> List<List<u8>> {
   gained = Set.of(without(steady_words(words), fixed_words(old_words)))
   pairs.filter_map(((i, j)) => {
-    if is_wildcard(old_words[i]) or words[j].varies { return none }
-    before = bare(pattern.stand_in(old_words[i]))
+    if old_words[i].is_wildcard or words[j].varies { return none }
+    before = bare(old_words[i].stand_in())
     after = bare(words[j].text)
     if gained.has(after) and kind_of(after) == kind_of(before) { before } else { none }
   })
@@ -252,7 +255,7 @@ fn without(texts: [List<u8>], others: [List<u8>]) -> List<List<u8>> {
 
 // The printed line may as well replace a line that has gone, if it has as many of that one's fixed
 // words. Returns the kinds of the words that such lines have lost.
-fn rival_kinds(old_words: [[Piece]], gone: [List<[Piece]>], words: [Word]) -> Set<Kind> {
+fn rival_kinds(old_words: [OldWord], gone: [List<OldWord>], words: [Word]) -> Set<Kind> {
   if gone.is_empty() { return Set() }
 
   shared = shared_count(old_words, words)
@@ -264,12 +267,12 @@ fn rival_kinds(old_words: [[Piece]], gone: [List<[Piece]>], words: [Word]) -> Se
   kinds
 }
 
-fn shared_count(old_words: [[Piece]], words: [Word]) -> Int {
+fn shared_count(old_words: [OldWord], words: [Word]) -> Int {
   fixed_words(old_words).size - lost_words(old_words, words).size
 }
 
-fn pair_words(old_words: [[Piece]], words: [Word]) -> List<(Size, Size)> {
-  was_value = old_words.map(word => kind_of(pattern.stand_in(word)) == :value)
+fn pair_words(old_words: [OldWord], words: [Word]) -> List<(Size, Size)> {
+  was_value = old_words.map(word => kind_of(word.stand_in()) == :value)
   steps = if old_words.size * (words.size - old_words.size).abs() <= max_cells_for_full_search {
     align.align(List.filled(old_words.size, false), words.size, (i, j) => {
       pair_score(old_words[i], was_value[i], words[j])
@@ -283,27 +286,29 @@ fn pair_words(old_words: [[Piece]], words: [Word]) -> List<(Size, Size)> {
   steps.filter_map(step => if step is :pair(i, j) { (i, j) } else { none })
 }
 
-fn pair_score(old_word: [Piece], was_value: Bool, word: Word) -> Int {
+fn pair_score(old_word: OldWord, was_value: Bool, word: Word) -> Int {
   if is_kept(old_word, word) { return align.unchanged }
 
   // A fixed value goes with its new value, and not with some other word.
   if was_value and not word.varies and word.looks_like_value() { return 2 }
-  if not is_wildcard(old_word) { return 1 }
+  if not old_word.is_wildcard { return 1 }
 
   1 + (if word.varies { varying_bonus } else if word.looks_like_value() { value_bonus } else { 0 })
 }
 
 // Returns the words that an ordinary diff finds unchanged.
-fn same_words(old_words: [[Piece]], words: [Word]) -> List<(Size, Size)> {
-  diff.items(old_words.map(word => pattern.stand_in(word)), words.map(word => copy word.text))
+fn same_words(old_words: [OldWord], words: [Word]) -> List<(Size, Size)> {
+  diff.items(old_words.map(word => word.stand_in()), words.map(word => copy word.text))
     .filter_map(change => if change is :same(i, j) { (i, j) } else { none })
 }
 
 // False if the line only fails because one of its fixed words has begun to vary.
-fn is_reworded(old_words: [[Piece]], words: [Word]) -> Bool {
+fn is_reworded(old_words: [OldWord], words: [Word]) -> Bool {
   if old_words.size != words.size { return true }
   for at, word in words {
-    if not word.varies and not pattern.matches(old_words[at], word.text) { return true }
+    if not word.varies and not old_words[at].is_wildcard and not is_kept(old_words[at], word) {
+      return true
+    }
   }
 
   false

@@ -1,4 +1,5 @@
-// Guesses which word of a reworded line gets each wildcard of the line that it replaces.
+// Guesses which word of a reworded line gets each wildcard of the line that it replaces. It first
+// decides which words are wild, and then whose wildcard each of those gets.
 import diff
 import ./align
 import ./inner
@@ -52,7 +53,19 @@ fn Word.may_replace(self, fixed: Set<Kind>) -> Bool {
   @varies and @in_runs.any(text => fixed.has(kind_of(text)))
 }
 
-// For each printed word, returns the old word whose wildcards go to it.
+// All that's known about an old line and the printed one that replaces it.
+data Rewording {
+  old_words: List<OldWord>,
+  words: List<Word>,
+  pairs: List<(Size, Size)>,     // The positions of each old word and the printed one in its place.
+  unchanged: Set<(Size, Size)>,  // The pairs in which a fixed word is still printed.
+  lost: List<List<u8>>,          // The fixed words that the runs don't all print any more.
+  rivals: Set<Kind>,             // The kinds of word that are lost with a line that has gone.
+  is_related: Bool,              // Whether the lines are alike, or have an unchanged word.
+}
+
+// For each printed word, returns the old word whose wildcards go to it. `gone` has the words of the
+// expected lines beside this one that nothing replaces.
 pub fn find(
   written: [[Piece]],
   line: [u8],
@@ -80,57 +93,98 @@ pub fn find(
   old_words = old_words_of(written, fixed)
   gone_words = gone.map(each => old_words_of(each, fixed))
   pairs = pair_words(old_words, words)
-  rivals = rival_kinds(old_words, gone_words, words)
-  is_wild = place_wildcards(old_words, words, pairs, rivals, is_alike)
-  var sources = sources_of(old_words, words, pairs, is_wild)
-  reclaim_words(edit sources, old_words, words)
-  sources
+  unchanged = Set.of(pairs.filter(((i, j)) => is_unchanged(old_words[i], words[j])))
+  rewording = Rewording {
+    lost: lost_words(old_words, words),
+    rivals: rival_kinds(old_words, gone_words, words),
+    is_related: is_alike or not unchanged.is_empty(),
+    old_words,
+    words,
+    pairs,
+    unchanged,
+  }
+
+  rewording.sources_of(rewording.wild_words())
 }
 
-// The rules for lone stars can't tell one from another. So a word that would quietly lose all its
-// inner stars takes a varying word with one of its terms from a wildcard that has nothing to show
-// for it. Otherwise that wildcard would hide text that was checked, and has begun to vary.
-fn reclaim_words(edit sources: [Size?], old_words: [OldWord], words: [Word]) {
-  for i, old_word in old_words {
-    word = old_word.written
-    if not inner.has_inner_star(word) { continue }
-    own = sources.find(i)
-    if own is some(j) and (words[j].varies or inner.carry(word, words[j].text).has(:star)) {
-      continue
-    }
+// Returns whether each word is to be a wildcard. One in the wrong place would loosen the test, so
+// a word needs one of three reasons. The later ones only get the wildcards that are still spare.
+fn Rewording.wild_words(self) -> List<Bool> {
+  var is_wild = List.filled(@words.size, false)
+  var spare = @old_words.count(word => word.is_wildcard)
 
-    for j, printed in words {
-      holder = sources[j] else continue
-      if printed.varies
-          and terms.shares_term(word, printed.text)
-          and not terms.shares_term(old_words[holder].written, printed.text)
-          and not is_beside_old_neighbor(old_words, holder, words, j) {
-        if own is some(left) { sources[left] = none }
-        sources[j] = i
-        break
-      }
-    }
+  (values, doubtful) = @split_by_evidence()
+  give_wildcards(edit is_wild, edit spare, values)
+  give_wildcards(edit is_wild, edit spare, @free_to_follow().filter(j => not is_wild[j]))
+
+  // A word that the second reason has made wild uses up another spare here.
+  give_wildcards(edit is_wild, edit spare, @only_in_place(doubtful))
+  is_wild
+}
+
+fn give_wildcards(edit is_wild: [Bool], edit spare: Int, candidates: [Size]) {
+  for j in candidates.first_items(spare) {
+    is_wild[j] = true
+    spare -= 1
   }
 }
 
-fn is_beside_old_neighbor(old_words: [OldWord], i: Size, words: [Word], j: Size) -> Bool {
-  [-1, 1].any(step => {
-    old_words.get(i + step) is some(old_word)
-      and words.get(j + step) is some(word)
-      and is_kept(old_word, word)
-  })
+// The first reason: a word is in a wildcard's place, and its surroundings show that it's that one's
+// value, or it varies and can't be a fixed word that has begun to, such as a count of failures.
+// Returns those words, and then the others that are in a wildcard's place.
+fn Rewording.split_by_evidence(self) -> (List<Size>, List<Size>) {
+  lost_texts = Set.of(@lost)
+  unreplaced = without(@lost, exchanged_words(@old_words, @words, @pairs))
+  unreplaced_kinds = kinds_of(unreplaced).union(@rivals)
+
+  var values = List<Size>(), doubtful = List<Size>()
+  for (i, j) in @pairs {
+    word = @words[j]
+    if not @old_words[i].is_wildcard or word.kept_from is not none { continue }
+
+    has_old_neighbor =
+      (i > 0 and j > 0 and @unchanged.has((i - 1, j - 1))) or @unchanged.has((i + 1, j + 1))
+    is_value = if not word.varies {
+      has_old_neighbor or (@is_related and word.looks_like_value())
+    } else if word.in_runs.any(text => lost_texts.has(bare(text))) {
+      has_old_neighbor and word.looks_like_value()
+    } else {
+      has_old_neighbor or not word.may_replace(unreplaced_kinds)
+    }
+
+    if is_value { values.push(j) } else { doubtful.push(j) }
+  }
+
+  (values, doubtful)
 }
 
-// A wild word has the wildcard that it's paired with. The rest take the spare ones, in order.
-fn sources_of(
-  old_words: [OldWord],
-  words: [Word],
-  pairs: [(Size, Size)],
-  is_wild: [Bool],
-) -> List<Size?> {
-  var sources = words.map(word => word.kept_from)
-  var is_spare = old_words.map(word => word.is_wildcard)
-  for (i, j) in pairs {
+// The second: if the words were reordered, a wildcard that lost its place follows a word that
+// varies. Then positions say nothing about which fixed words were exchanged, so all count as lost.
+fn Rewording.free_to_follow(self) -> List<Size> {
+  var found = List<Size>()
+  if not is_reworded(@old_words, @words) { return found }
+
+  lost_kinds = kinds_of(@lost).union(@rivals)
+  for j, word in @words {
+    if word.varies and not word.may_replace(lost_kinds) { found.push(j) }
+  }
+
+  found
+}
+
+// The third: if words were only exchanged for others, a wildcard stays where it was.
+fn Rewording.only_in_place(self, doubtful: [Size]) -> List<Size> {
+  if not @is_related or @pairs.size != @words.size or @pairs.size != @old_words.size { return [] }
+
+  doubtful.filter(j => not @words[j].may_replace(@rivals))
+}
+
+// A wild word has the wildcard that it's paired with, and the rest take the spare ones, in order.
+// So far all wildcards are alike, but one with an inner star has terms that may show its word.
+fn Rewording.sources_of(self, is_wild: [Bool]) -> List<Size?> {
+  var sources = @words.map(word => word.kept_from)
+  var is_spare = @old_words.map(word => word.is_wildcard)
+  for (i, j) in @pairs {
     if is_wild[j] and is_spare[i] {
       sources[j] = i
       is_spare[i] = false
@@ -145,7 +199,45 @@ fn sources_of(
     is_spare[next] = false
   }
 
+  for i, word in @old_words {
+    if not inner.has_inner_star(word.written) { continue }
+    own = sources.find(i)
+    if own is some(j) and not drops_stars_unnoticed(word, @words[j]) { continue }
+    better = @word_with_term_of(word, sources) else continue
+    if own is some(j) { sources[j] = none }
+    sources[better] = i
+  }
+
   sources
+}
+
+// If the word varied, the runs would disagree about it.
+fn drops_stars_unnoticed(old_word: OldWord, word: Word) -> Bool {
+  not word.varies and not inner.carry(old_word.written, word.text).has(:star)
+}
+
+// Finds a varying word with one of the old word's terms, whose wildcard has nothing to show for it.
+// Left there, that wildcard would hide text that was checked, and has begun to vary.
+fn Rewording.word_with_term_of(self, old_word: OldWord, sources: [Size?]) -> Size? {
+  for j, word in @words {
+    holder = sources[j] else continue
+    if word.varies
+        and terms.shares_term(old_word.written, word.text)
+        and not terms.shares_term(@old_words[holder].written, word.text)
+        and not is_beside_old_neighbor(@old_words, holder, @words, j) {
+      return j
+    }
+  }
+
+  none
+}
+
+fn is_beside_old_neighbor(old_words: [OldWord], i: Size, words: [Word], j: Size) -> Bool {
+  [-1, 1].any(step => {
+    old_words.get(i + step) is some(old_word)
+      and words.get(j + step) is some(word)
+      and is_unchanged(old_word, word)
+  })
 }
 
 fn split_line(line: [u8]) -> List<[u8]> {
@@ -155,64 +247,8 @@ fn split_line(line: [u8]) -> List<[u8]> {
 // A word is still the same word with another case, or other punctuation around it.
 fn bare(text: [u8]) -> List<u8> { text.trim_chars(punctuation).lower_ascii() }
 
-fn is_kept(old_word: OldWord, word: Word) -> Bool {
+fn is_unchanged(old_word: OldWord, word: Word) -> Bool {
   not old_word.is_wildcard and not word.varies and pattern.matches(old_word.written, word.text)
-}
-
-// Returns whether each word is to be a wildcard. One in the wrong place would loosen the test, so
-// a word only gets one if its surroundings show that it's the old one's value, or if it varies and
-// can't be a fixed word that has begun to, such as a count of failures.
-fn place_wildcards(
-  old_words: [OldWord],
-  words: [Word],
-  pairs: [(Size, Size)],
-  rivals: Set<Kind>,
-  is_alike: Bool,
-) -> List<Bool> {
-  kept = Set.of(pairs.filter(((i, j)) => is_kept(old_words[i], words[j])))
-  is_related = is_alike or not kept.is_empty()
-
-  lost = lost_words(old_words, words)
-  lost_texts = Set.of(lost)
-  unreplaced = without(lost, exchanged_words(old_words, words, pairs))
-  unreplaced_kinds = kinds_of(unreplaced).union(rivals)
-
-  var is_wild = List.filled(words.size, false), doubtful = List<Size>()
-  for (i, j) in pairs.filter(((i, _)) => old_words[i].is_wildcard) {
-    word = words[j]
-    if word.kept_from is not none { continue }
-
-    has_old_neighbor = (i > 0 and j > 0 and kept.has((i - 1, j - 1))) or kept.has((i + 1, j + 1))
-    is_wild[j] = if not word.varies {
-      has_old_neighbor or (is_related and word.looks_like_value())
-    } else if word.in_runs.any(text => lost_texts.has(bare(text))) {
-      has_old_neighbor and word.looks_like_value()
-    } else {
-      has_old_neighbor or not word.may_replace(unreplaced_kinds)
-    }
-
-    if not is_wild[j] and not word.may_replace(rivals) { doubtful.push(j) }
-  }
-
-  // If the words were reordered, a wildcard that lost its place follows the word that varies. Then
-  // positions say nothing about which fixed words were exchanged.
-  var spare = old_words.count(word => word.is_wildcard) - is_wild.count(wild => wild)
-  if is_reworded(old_words, words) {
-    lost_kinds = kinds_of(lost).union(rivals)
-    for j, word in words {
-      if spare > 0 and word.varies and not word.may_replace(lost_kinds) and not is_wild[j] {
-        is_wild[j] = true
-        spare -= 1
-      }
-    }
-  }
-
-  // If words were only exchanged for others, a wildcard stays where it was.
-  if is_related and pairs.size == words.size and pairs.size == old_words.size {
-    for j in doubtful.first_items(spare) { is_wild[j] = true }
-  }
-
-  is_wild
 }
 
 fn fixed_words(old_words: [OldWord]) -> List<List<u8>> {
@@ -287,7 +323,7 @@ fn pair_words(old_words: [OldWord], words: [Word]) -> List<(Size, Size)> {
 }
 
 fn pair_score(old_word: OldWord, was_value: Bool, word: Word) -> Int {
-  if is_kept(old_word, word) { return align.unchanged }
+  if is_unchanged(old_word, word) { return align.unchanged }
 
   // A fixed value goes with its new value, and not with some other word.
   if was_value and not word.varies and word.looks_like_value() { return 2 }
@@ -306,9 +342,8 @@ fn same_words(old_words: [OldWord], words: [Word]) -> List<(Size, Size)> {
 fn is_reworded(old_words: [OldWord], words: [Word]) -> Bool {
   if old_words.size != words.size { return true }
   for at, word in words {
-    if not word.varies and not old_words[at].is_wildcard and not is_kept(old_words[at], word) {
-      return true
-    }
+    if word.varies or old_words[at].is_wildcard { continue }
+    if not is_unchanged(old_words[at], word) { return true }
   }
 
   false

@@ -9,7 +9,7 @@ pub type Texts = List<List<u8>>
 pub spec fn all_mention(expected: [Expected], entries: [Entry], only: Texts) -> Bool {
   (every entry in entries { is_wanted(entry, expected, entries, only) })
     and every at, line in expected {
-      has_text(line, only) or any entry in entries {
+      contains_any(line, only) or any entry in entries {
         entry.place == at and (is_kept(entry, expected) or is_replacement(entry, expected, entries))
       }
     }
@@ -17,10 +17,10 @@ pub spec fn all_mention(expected: [Expected], entries: [Entry], only: Texts) -> 
 
 spec fn is_wanted(entry: Entry, expected: [Expected], entries: [Entry], only: Texts) -> Bool {
   is_kept(entry, expected)
-    or has_text(entry.expected, only)
+    or contains_any(entry.expected, only)
     or (is_replacement(entry, expected, entries)
       and old_line(entry, expected) is some(line)
-      and has_text(line, only))
+      and contains_any(line, only))
 }
 
 spec fn old_line(entry: Entry, expected: [Expected]) -> Expected? {
@@ -46,7 +46,7 @@ spec fn stays_at(at: Int, expected: [Expected], entries: [Entry]) -> Bool {
   any entry in entries { entry.place == at and is_kept(entry, expected) }
 }
 
-spec fn has_text(line: Expected, only: Texts) -> Bool {
+spec fn contains_any(line: Expected, only: Texts) -> Bool {
   any text in only { line.spell().contains(text) }
 }
 
@@ -57,8 +57,8 @@ pub fn are_accepted(expected: [Expected], entries: [Entry], only: Texts) -> Bool
   // If no line has a text, before or after, then none of my lines is lost and none is new.
   claim if result
       and not only.is_empty()
-      and (every line in expected { not has_text(line, only) })
-      and (every entry in entries { not has_text(entry.expected, only) }) {
+      and (every line in expected { not contains_any(line, only) })
+      and (every entry in entries { not contains_any(entry.expected, only) }) {
     (every line in expected {
       any entry in entries { entry.expected == line }
     }) and every entry in entries { expected.has(entry.expected) }
@@ -77,7 +77,7 @@ pub fn are_accepted(expected: [Expected], entries: [Entry], only: Texts) -> Bool
       }
     }
 
-    if entry.place is some(place) and expected[place] == entry.expected {
+    if entry.kept_place(expected) is some(place) {
       is_removed[place] = false
     } else if entry.place is some(place)
         and not reordered.has(expected[place])
@@ -111,7 +111,7 @@ fn removed_and_added(expected: [Expected], entries: [Entry]) -> Set<Expected> {
         == any done in entries[..n] { done.expected == line and not is_kept(done, expected) }
     }
 
-    if entry.place is some(place) and expected[place] == entry.expected {
+    if entry.kept_place(expected) is some(place) {
       stays[place] = true
     } else {
       written.add(entry.expected)
@@ -132,7 +132,7 @@ fn removed_and_added(expected: [Expected], entries: [Entry]) -> Set<Expected> {
 }
 
 fn mentions(line: Expected, only: Texts) -> Bool {
-  claim result == has_text(line, only)
+  claim result == contains_any(line, only)
 
   spelled = line.spell()
   only.any(text => spelled.contains(text))

@@ -5,7 +5,7 @@ import ./accept { Verdict }
 import ./expectation { Expected }
 import ./pattern
 import ./test_file { Test }
-import ./update { Disagreement }
+import ./update { Disagreement, Refusal }
 
 pub type Tally { passing: Int = 0, updated: Int = 0, pub readonly left_alone: Int = 0 }
 
@@ -30,27 +30,7 @@ pub fn describe(file: Str, test_case: Test, verdict: Verdict, runs: [Text]) -> L
   lines: List<Text> = match verdict {
     :decided(:passes) => []
     :decided(:updated(_)) => [heading]
-    :decided(:refused(:disagree(found))) => [heading] + disagreement_lines(found, runs)
-    :decided(:refused(:lost(at))) => [
-      heading,
-      "  this line is between two ..., and nothing like it was printed, so edit it by hand",
-      "  {test_file.expected_line(test_case.expected[at]).utf8_lossy()}",
-    ]
-    :decided(:refused(:unclear(at))) => [
-      heading,
-      "  this line is between two ..., and no one printed line stands out to replace it, "
-        + "so edit it by hand",
-      "  {test_file.expected_line(test_case.expected[at]).utf8_lossy()}",
-    ]
-    :decided(:refused(:left_unchecked(at))) => [
-      heading,
-      "  this line has moved to where only ... would cover it, so edit it by hand",
-      "  {test_file.expected_line(test_case.expected[at]).utf8_lossy()}",
-    ]
-    :decided(:refused(:only_gaps)) => [
-      heading,
-      "  only ... would be left, and any output would pass",
-    ]
+    :decided(:refused(refusal)) => [heading] + refusal_lines(refusal, test_case.expected, runs)
     :not_recorded(run) => [
       heading,
       "  {runs[run]} doesn't have this command as often as the test file",
@@ -59,6 +39,25 @@ pub fn describe(file: Str, test_case: Test, verdict: Verdict, runs: [Text]) -> L
   }
 
   lines.map(line => printf.replace_control_chars(line))
+}
+
+fn refusal_lines(refusal: Refusal, expected: [Expected], runs: [Text]) -> List<Text> {
+  match refusal {
+    :disagree(found) => disagreement_lines(found, runs)
+    :lost(at) =>
+      to_edit_by_hand(expected[at], "is between two ..., and nothing like it was printed")
+    :unclear(at) => to_edit_by_hand(
+      expected[at],
+      "is between two ..., and no one printed line stands out to replace it",
+    )
+    :left_unchecked(at) =>
+      to_edit_by_hand(expected[at], "has moved to where only ... would cover it")
+    :only_gaps => ["  only ... would be left, and any output would pass"]
+  }
+}
+
+fn to_edit_by_hand(line: Expected, problem: Str) -> List<Text> {
+  ["  this line {problem}, so edit it by hand", "  {test_file.expected_line(line).utf8_lossy()}"]
 }
 
 fn disagreement_lines(found: Disagreement, runs: [Text]) -> List<Text> {

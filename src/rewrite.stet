@@ -15,7 +15,7 @@ pub fn Edits.replace_expectation(edit self, test_case: Test, entries: [Entry]) {
   var at = test_case.at
   for entry in entries {
     if entry.place is some(place) { at = test_case.expected_at[place] }
-    if entry.place is some(place) and test_case.expected[place] == entry.expected {
+    if entry.kept_place(test_case.expected) is not none {
       _ = @removed.swap_remove(at)
     } else {
       @added_after.get_or_insert(at, []).push(entry.expected)

@@ -13,6 +13,12 @@ import ./unchecked
 // `lost_star_in` is the first word of that line that has lost an inner star.
 pub data Entry { expected: Expected, place: Size?, lost_star_in: Pattern? = none }
 
+// The position of the old line, if the entry is that line, unchanged and in its own place.
+pub fn Entry.kept_place(self, expected: [Expected]) -> Size? {
+  place = try @place
+  if expected[place] == @expected { place } else { none }
+}
+
 pub type Outcome = passes | updated(List<Entry>) | refused(Refusal)
 
 pub type Refusal =

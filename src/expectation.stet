@@ -114,7 +114,8 @@ pub proof fn plain_lines_fit_one_output(
 
   if at < expected.size {
     // Both outputs have the one line that this one matches.
-    pattern.plain_pieces_fit_one_line(expected[at].pieces(), output[at], other[at], 0)
+    pattern.plain_pieces_are_exact(expected[at].pieces(), output[at], 0)
+    pattern.plain_pieces_are_exact(expected[at].pieces(), other[at], 0)
     plain_lines_fit_one_output(expected, output, other, at + 1)
   }
 }

@@ -302,7 +302,7 @@ pub fn exactly(line: [u8]) -> Pattern {
   claim fits(result, 0, line, 0) and stars_are_apart(result) and not result.has(:star)
 
   pieces = line.map(byte => Piece.byte(byte))
-  proof plain_pieces_fit(pieces, line, line, 0)
+  proof plain_pieces_are_exact(pieces, line, 0)
   pieces
 }
 
@@ -317,29 +317,12 @@ pub proof fn exactly_matches_one_line(line: [u8], other: [u8]) {
   claim matches(exactly(line), other) == (other == line)
 }
 
-proof fn plain_pieces_fit(pattern: [Piece], line: [u8], other: [u8], at: Int) {
-  require pattern.size == line.size, 0 <= at <= line.size
-  require every i in 0..line.size { pattern[i] == :byte(line[i]) }
-  claim fits(pattern, at, other, at)
-    == (other.size == line.size and every i in at..line.size { other[i] == line[i] })
-  decreases line.size - at
-
-  if at < line.size { plain_pieces_fit(pattern, line, other, at + 1) }
-}
-
-pub proof fn plain_pieces_fit_one_line(pattern: [Piece], line: [u8], other: [u8], at: Int) {
-  require 0 <= at <= pattern.size, not pattern.has(:star)
-  require fits(pattern, at, line, at), fits(pattern, at, other, at)
-  claim line.size == other.size and every i in at..line.size { line[i] == other[i] }
-  decreases pattern.size - at
-
-  if at < pattern.size { plain_pieces_fit_one_line(pattern, line, other, at + 1) }
-}
-
+// A pattern with no star matches the line that has its bytes, and no other.
 pub proof fn plain_pieces_are_exact(pattern: [Piece], line: [u8], at: Int) {
   require 0 <= at <= pattern.size
-  claim if not pattern.has(:star) and fits(pattern, at, line, at) {
-    line.size == pattern.size and every i in at..line.size { pattern[i] == :byte(line[i]) }
+  claim if not pattern.has(:star) {
+    fits(pattern, at, line, at)
+      == (line.size == pattern.size and every i in at..line.size { pattern[i] == :byte(line[i]) })
   }
 
   decreases pattern.size - at

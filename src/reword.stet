@@ -13,7 +13,6 @@ pub data Reworded { pieces: Pattern, lost_star_in: Pattern? = none }
 // lines beside the failing one that nothing replaces.
 pub fn reword(failing: [Piece], line: [u8], counterparts: [[u8]], gone: [[Piece]]) -> Reworded {
   claim pattern.fits(result.pieces, 0, line, 0) and pattern.stars_are_apart(result.pieces)
-  claim if not failing.has(:star) { not result.pieces.has(:star) }
   claim pattern.keeps_sides(result.pieces, failing)
 
   if not failing.has(:star) { return Reworded { pieces: pattern.exactly(line) } }

@@ -78,12 +78,12 @@ pub fn decide(expected: [Expected], runs: [Output]) -> Outcome {
     }
   }
 
-  // Output is never taken for a wildcard.
+  // Each new line matches a line that was printed.
   claim if result is :updated(entries) {
     every entry in entries { has_source(entry, expected, runs[0]) }
   }
 
-  // A star is never widened, and a lone one never becomes an inner one.
+  // Output is never taken for a star, a star is never widened, and a lone one never becomes inner.
   claim if result is :updated(entries) {
     every entry in entries { widens_nothing(entry, expected) }
   }
@@ -167,17 +167,11 @@ fn checked_lines(agreed: [Entry], expected: [Expected], runs: [Output]) -> List<
   lines
 }
 
-// A line is an old one, or was written for a line of the output. Then it only has a wildcard if the
-// line whose place it takes had one.
+// A line is an old one, or was written for a line of the output.
 spec fn has_source(entry: Entry, expected: [Expected], output: [List<u8>]) -> Bool {
   :line(pieces) = entry.expected else return true
-  had_star = entry.place is some(place)
-    and expected.get(place) is some(:line(failing))
-    and failing.has(:star)
   expected.has(entry.expected)
-    or (pattern.stars_are_apart(pieces)
-      and (had_star or not pieces.has(:star))
-      and any line in output { pattern.fits(pieces, 0, line, 0) })
+    or (pattern.stars_are_apart(pieces) and any line in output { pattern.fits(pieces, 0, line, 0) })
 }
 
 // A line is an old one, or each of its stars has the sides of one in the line whose place it takes.

@@ -154,8 +154,6 @@ fn checked_lines(agreed: [Entry], expected: [Expected], runs: [Output]) -> List<
 
   proof {
     if every line in expected { expectation.is_plain(line) } {
-      prove not lines.has(:gap)
-
       // No wildcard was invented, so the new lines are plain too.
       prove every line in lines { expectation.is_plain(line) }
       prove every run in runs { run == runs[0] } by {

@@ -135,6 +135,11 @@ pub fn decide(expected: [Expected], runs: [Output]) -> Outcome {
 
 // Returns the lines that every run has proposed. If these checks fail, that's a bug in the program.
 fn checked_lines(agreed: [Entry], expected: [Expected], runs: [Output]) -> List<Expected> {
+  // A test with no gap never gains one. That's proved, and isn't left to the check below.
+  proved require if not expected.has(:gap) {
+    every entry in agreed { entry.expected is :line(_) }
+  }
+
   claim result == lines_of(agreed) and every run in runs { expectation.fits(result, 0, run, 0) }
   claim result.count_of(:gap) == expected.count_of(:gap)
   claim expectation.star_count(result) <= expectation.star_count(expected)
